@@ -1,0 +1,111 @@
+// The walking model. The dinosaur takes one step to a beat, and its pace and turn decide where the
+// foot comes down. Poses and prints are rounded to whole centimeters and degrees, so that a run can
+// be repeated exactly.
+import ./geometry { Place, Point, toward }
+
+pub const slab_width = 1100
+pub const slab_height = 780
+
+// The hips stay this far inside the slab, which keeps even the longest stride on the stone.
+pub const margin = 120
+
+pub const slowest = 40
+pub const fastest = 140
+pub const tightest = 90
+
+// On a straight line, each foot lands this far to its own side.
+const straddle = 24.0
+
+// In any tighter turn than this, the outer foot crosses the middle of the body.
+const crossing_turn = 50
+
+const toe_out = 8.0
+
+pub type X = Int where 0 <= it <= slab_width
+pub type Y = Int where 0 <= it <= slab_height
+pub type Degrees = Int where 0 <= it < 360
+
+// How many centimeters the hips travel in a beat.
+pub type Pace = Int where slowest <= it <= fastest
+
+// How many degrees the heading changes in a beat.
+pub type Turn = Int where -tightest <= it <= tightest
+
+pub table Side | sign: F64 {
+  left         | -1.0
+  right        | 1.0
+}
+
+pub fn Side.other(self) -> Side {
+  if self == :left { :right } else { :left }
+}
+
+// All that a player controls.
+pub data Move { pace: Pace, turn: Turn }
+
+// The hips between two steps, and the foot that will step next.
+pub data Pose { x: X, y: Y, heading: Degrees, next_foot: Side = :left }
+
+// The mark that a foot makes, whether today or long ago.
+pub data Print { side: Side, x: X, y: Y, angle: Degrees }
+
+pub fn Pose.place(self) -> Place {
+  Place { point: Point { x: F64(@x), y: F64(@y) }, angle: F64(@heading) }
+}
+
+pub fn Print.place(self) -> Place {
+  Place { point: Point { x: F64(@x), y: F64(@y) }, angle: F64(@angle) }
+}
+
+// Where the hips are when `part` of a step is done, from 0 to 1. At the margin they slide along it,
+// so every move can be made from every pose.
+pub fn Pose.during(self, move: Move, part: F64) -> Place {
+  from = @place()
+  turn = F64(move.turn) * part
+  free = from.point + toward(from.angle + turn / 2.0) * (F64(move.pace) * part)
+  point = Point {
+    x: free.x.clamp(F64(margin), F64(slab_width - margin)),
+    y: free.y.clamp(F64(margin), F64(slab_height - margin)),
+  }
+
+  Place { point, angle: from.angle + turn }
+}
+
+pub fn Pose.after(self, move: Move) -> Pose {
+  claim result.next_foot != @next_foot
+
+  (x, y, heading) = rounded(@during(move, 1.0))
+  Pose { x, y, heading, next_foot: @next_foot.other() }
+}
+
+// The foot lands half a step ahead of the hips, which pass over it during the next step.
+pub fn Pose.footfall(self, move: Move) -> Print {
+  claim result.side == @next_foot
+
+  plant(@next_foot, @during(move, 1.0), F64(move.pace) / 2.0, spread(@next_foot, move))
+}
+
+// Where a foot is before the first step.
+pub fn Pose.standing_foot(self, side: Side) -> Print { plant(side, @place(), 0.0, straddle) }
+
+pub fn Move.crosses(self, foot: Side) -> Bool { spread(foot, self) < 0.0 }
+
+// How far to its own side a foot lands. A turn draws the outer foot inward.
+fn spread(foot: Side, move: Move) -> F64 {
+  turn_away = max(0.0, -foot.sign * F64(move.turn))
+  straddle * (1.0 - turn_away / F64(crossing_turn))
+}
+
+fn plant(side: Side, hips: Place, ahead: F64, outward: F64) -> Print {
+  point = hips.offset(ahead, outward * side.sign)
+  (x, y, angle) = rounded(Place { point, angle: hips.angle + toe_out * side.sign })
+  Print { side, x, y, angle }
+}
+
+fn rounded(place: Place) -> (X, Y, Degrees) {
+  (
+    place.point.x.round().to_int_clamped(0, slab_width),
+    place.point.y.round().to_int_clamped(0, slab_height),
+    place.angle.round().to_int_clamped().floor_mod(360),
+  )
+}
