@@ -1,0 +1,24 @@
+path { stroke-linejoin: round }
+stop { stop-color: var(--glow) }
+
+.lip { stroke: #c9b699; stroke-width: 3; opacity: 0.55 }
+.shade { stroke: #150f0c; stroke-width: 3; opacity: 0.8 }
+.hollow { fill: var(--stain); stroke: var(--stain); stroke-width: 1.5; transition: fill 0.25s }
+.lit .hollow { fill: var(--glow); stroke: #fff9 }
+.left .halo { fill: url(#left-glow) }
+.right .halo { fill: url(#right-glow) }
+
+.ripple {
+  fill: none;
+  stroke: var(--glow);
+  stroke-width: 4;
+  opacity: 0;
+  transform-box: fill-box;
+  transform-origin: center;
+}
+
+@media (prefers-reduced-motion: no-preference) {
+  .ripple { animation: ripple 0.8s ease-out }
+}
+
+@keyframes ripple { from { opacity: 1; transform: scale(0.2) } }

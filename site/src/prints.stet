@@ -1,0 +1,44 @@
+// The footprints on a slab.
+import ./attempt { Attempt }
+import ./drawing { placed_on }
+import ./gait { Print }
+
+// A right foot. The small spur is on the inside, which tells the two feet apart without color.
+pub const foot_shape = "M-19 0C-19-4-16-6-13-7L-14-17-7-9C0-12 8-18 18-19C13-12 6-9 3-5C12-6 21-4 29 0C21 4 12 6 3 5C7 9 15 13 20 21C8 20-2 13-10 9C-15 8-19 5-19 0Z"
+
+pub view Fossils(attempt: Attempt) {
+  // They're drawn from left to right, so that the way they overlap gives no hint of their order.
+  live order =
+    List.filled_by(attempt.slab.steps.size, i => i).sorted_by(i => attempt.slab.steps[i].print.x)
+
+  for i in @order {
+    <Fossil print={attempt.slab.steps[i].print} is_lit={attempt.is_lit(i)}/>
+  }
+}
+
+pub view Fossil(print: Print, is_lit: Bool) {
+  live transform = placed_on(print.side, print.place())
+
+  <g class="fossil {print.side.name}" class.lit={is_lit}>
+    if is_lit {
+      <circle class="halo" cx={print.x} cy={print.y} r="52"/>
+      <circle class="ripple" cx={print.x} cy={print.y} r="70"/>
+    }
+    <path class="lip" d={foot_shape} transform="translate(1.2 2) {@transform}"/>
+    <path class="shade" d={foot_shape} transform="translate(-1 -1.6) {@transform}"/>
+    <path class="hollow" d={foot_shape} transform={@transform}/>
+  </g>
+}
+
+// The gradients that a lit print's halo is filled with.
+pub view Glows() {
+  <defs>
+    <radialGradient id="left-glow" class="left"><GlowStops/></radialGradient>
+    <radialGradient id="right-glow" class="right"><GlowStops/></radialGradient>
+  </defs>
+}
+
+view GlowStops() {
+  <stop offset="0" stop-opacity="0.55"/>
+  <stop offset="1" stop-opacity="0"/>
+}

@@ -1,0 +1,3 @@
+.crack, .fern { fill: none; stroke: #241c17; stroke-linecap: round; stroke-linejoin: round }
+.crack { stroke-width: 1.6; opacity: 0.5 }
+.fern { stroke-width: 5; opacity: 0.2 }
