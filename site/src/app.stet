@@ -1,6 +1,8 @@
 import ./attempt { Attempt }
 import ./collection { Exhibit }
 import ./gait { slab_height, slab_width }
+import ./dinosaur { Dinosaur }
+import ./posture { Poise, Posture }
 import ./prints { Fossils, Glows }
 import ./stone { Stone }
 
@@ -17,6 +19,7 @@ view Page() {
         >
           <Glows/>
           <Fossils attempt={Attempt(exhibit.slab())}/>
+          <Dinosaur posture={Posture(exhibit.slab(), 0.0, Poise {})} life={0.0} display={0.0}/>
         </svg>
       </div>
     }
