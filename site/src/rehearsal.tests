@@ -1,0 +1,62 @@
+import ./gait { Pose }
+
+const ahead = Move { pace: 100, turn: 0 }
+const slab = Run.record(Pose { x: 300, y: 400, heading: 0 }, [ahead, ahead, ahead])
+
+fn walk(edit rehearsal: Rehearsal, moves: [Move]) {
+  for move in moves {
+    rehearsal.ask(move)
+    _ = rehearsal.advance(1.0, none)
+  }
+}
+
+test "a print lights when the foot lands, and no sooner" {
+  var rehearsal = Rehearsal(slab)
+  rehearsal.ask(ahead)
+  expect not rehearsal.advance(0.75, none)
+  expect rehearsal.landed.lit_count() == 0 and rehearsal.beat() == 0.75
+  expect rehearsal.advance(0.5, none)
+  expect rehearsal.landed.lit_count() == 1 and rehearsal.beat() == 1.0
+}
+
+test "only one step waits its turn, and stepping back calls off both" {
+  var rehearsal = Rehearsal(slab)
+  for _ in 0..5 { rehearsal.ask(ahead) }
+  expect rehearsal.steps_ahead() == 2
+  rehearsal.step_back()
+  expect rehearsal == Rehearsal(slab)
+}
+
+test "walking on without a stop is unbroken, and ends at the last print" {
+  var rehearsal = Rehearsal(slab)
+  for _ in 0..40 { _ = rehearsal.advance(0.3, ahead) }
+  expect rehearsal.award() == Award.unbroken and rehearsal.beat() == 3.0
+}
+
+test "a stop costs one star, and a stray step two" {
+  var careful = Rehearsal(slab), dizzy = Rehearsal(slab)
+  walk(edit careful, slab.moves())
+  expect careful.award() == Award.sure_footed
+  walk(edit dizzy, [Move { pace: 40, turn: 90 }; 4])
+  expect dizzy.award() is none
+  walk(edit dizzy, slab.moves())
+  expect dizzy.award() == Award.matched
+}
+
+type Happening = ask(Move) | wait(u8) | walk_on(u8) | step_back
+
+test "what has landed is always the start of what was planned" (happenings: List<Happening>) {
+  var rehearsal = Rehearsal(slab)
+  for happening in happenings {
+    match happening {
+      :ask(move) => rehearsal.ask(move)
+      :wait(tenths) => _ = rehearsal.advance(F64(tenths) / 10.0, none)
+      :walk_on(tenths) => _ = rehearsal.advance(F64(tenths) / 10.0, ahead)
+      :step_back => rehearsal.step_back()
+    }
+
+    done = rehearsal.landed.claimed.size
+    expect rehearsal.planned.walk.steps[..done] == rehearsal.landed.walk.steps
+    expect rehearsal.planned.claimed[..done] == rehearsal.landed.claimed
+  }
+}
