@@ -1,27 +1,35 @@
-import ./attempt { Attempt }
+// The page's layout.
 import ./collection { Exhibit }
-import ./gait { slab_height, slab_width }
-import ./dinosaur { Dinosaur }
-import ./posture { Poise, Posture }
-import ./prints { Fossils, Glows }
-import ./stone { Stone }
+import ./controls { Advice, Controls, Tally }
+import ./keyboard
+import ./stage { Stage }
 
 view Page() {
-  <main class="dark">
-    for exhibit in Exhibit.all {
-      <div class="slab">
-        <Stone/>
-        <svg
-          class={exhibit.name}
-          viewBox="0 0 {slab_width} {slab_height}"
-          role="img"
-          aria-label={exhibit.title}
-        >
-          <Glows/>
-          <Fossils attempt={Attempt(exhibit.slab())}/>
-          <Dinosaur posture={Posture(exhibit.slab(), 0.0, Poise {})} life={0.0} display={0.0}/>
-        </svg>
-      </div>
-    }
-  </main>
+  <div class="page dark" on.keydown={keyboard.press(event)} on.keyup={keyboard.release(event)}>
+    <header>
+      <h1>"Dance " <em>"of the"</em> " Trackway"</h1>
+    </header>
+    <main>
+      <div class="plinth"><Stage/></div>
+      <aside>
+        <hgroup>
+          <h2>{Exhibit.stroll.title}</h2>
+          <p>{Exhibit.stroll.caption}</p>
+        </hgroup>
+        <Tally/>
+        <Advice/>
+        <Controls/>
+        <Instructions/>
+      </aside>
+    </main>
+  </div>
+}
+
+view Instructions() {
+  <p class="muted with-mouse">
+    "Point ahead of the dinosaur, and it chases your dragonfly. Click to step, or hold to keep walking. The arrow keys and Space work too."
+  </p>
+  <p class="muted with-touch">
+    "Drag ahead of the dinosaur, and it chases your dragonfly. Lift your finger to step."
+  </p>
 }

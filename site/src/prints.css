@@ -1,6 +1,7 @@
 path { stroke-linejoin: round }
 stop { stop-color: var(--glow) }
 
+.scuff { fill: var(--bone); opacity: 0.22 }
 .lip { stroke: #c9b699; stroke-width: 3; opacity: 0.55 }
 .shade { stroke: #150f0c; stroke-width: 3; opacity: 0.8 }
 .hollow { fill: var(--stain); stroke: var(--stain); stroke-width: 1.5; transition: fill 0.25s }

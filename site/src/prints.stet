@@ -42,3 +42,16 @@ view GlowStops() {
   <stop offset="0" stop-opacity="0.55"/>
   <stop offset="1" stop-opacity="0"/>
 }
+
+// The dusty marks of the footfalls that claimed nothing.
+pub view Scuffs(attempt: Attempt) {
+  for i, step in attempt.walk.steps key i {
+    if attempt.claimed.get(i) is some(none) {
+      <path
+        class="scuff"
+        d={foot_shape}
+        transform={placed_on(step.print.side, step.print.place())}
+      />
+    }
+  }
+}

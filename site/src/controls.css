@@ -1,0 +1,15 @@
+p { margin: 0 }
+
+.tally { display: grid; grid-template-columns: 1fr auto; align-items: baseline; gap: 0.3rem }
+.tally strong { font: 1.6rem var(--font-heading); color: var(--amber) }
+.tally progress { grid-column: 1 / -1; width: 100% }
+
+.advice { display: grid; align-content: start; min-height: 4.5em; padding-left: 0.75rem; border-left: 3px solid var(--glow) }
+.advice strong { color: var(--glow) }
+
+.sliders { display: grid; grid-template-columns: auto 1fr 4.2em; align-items: center; gap: 0.6rem }
+.sliders input { min-width: 0; width: 100% }
+.reading { text-align: right; font-variant-numeric: tabular-nums; white-space: nowrap }
+
+.buttons { display: grid; grid-template-columns: 1fr 1fr; gap: 0.5rem }
+.buttons .primary { grid-column: 1 / -1 }

@@ -1,0 +1,84 @@
+// The tally of lit prints, and the controls for steering.
+import icons { Icon }
+
+import ./coach { judge }
+import ./gait { Move, fastest, slowest, tightest }
+import ./game { Tempo }
+
+pub view Tally() {
+  live attempt = game.rehearsal.landed
+  live total = @attempt.slab.steps.size
+
+  <div class="tally">
+    <p role="status"><strong>"{@attempt.lit_count()} of {@total}"</strong>" prints lit"</p>
+    <p class="strays muted">{@attempt.stray_count().with_noun("stray step", "stray steps")}</p>
+    <progress aria-label="Prints lit" value={@attempt.lit_count()} max={@total}></progress>
+  </div>
+}
+
+pub view Advice() {
+  live foot = game.rehearsal.planned.walk.end().footfall(game.aim)
+
+  <p class="advice {@foot.side.name}" aria-live="polite">
+    if game.rehearsal.planned.is_matched() {
+      <span>"Here comes the last step."</span>
+    } else {
+      <strong>
+        "Next is the {@foot.side.name} foot"
+        if game.aim.crosses(@foot.side) { ", crossing over" }
+      </strong>
+      <span>{judge(game.rehearsal.planned, @foot).advice}</span>
+    }
+  </p>
+}
+
+pub fn describe_turn(turn: Int) -> Text {
+  if turn == 0 { return "straight" }
+  if turn < 0 { "{-turn}° left" } else { "{turn}° right" }
+}
+
+pub view Controls() {
+  live is_at_start = game.rehearsal.planned.claimed.is_empty()
+
+  <div class="sliders">
+    <label for="pace">"Pace"</label>
+    <input
+      id="pace"
+      type="range"
+      min={slowest}
+      max={fastest}
+      value={game.aim.pace}
+      on.input={game.rein(Move { ..game.aim, pace: value })}
+    />
+    <span class="reading">"{game.aim.pace} cm"</span>
+    <label for="turn">"Turn"</label>
+    <input
+      id="turn"
+      type="range"
+      min={-tightest}
+      max={tightest}
+      value={game.aim.turn}
+      on.input={game.rein(Move { ..game.aim, turn: value })}
+    />
+    <span class="reading">{describe_turn(game.aim.turn)}</span>
+  </div>
+  <div class="buttons">
+    <button class="primary" on.click={game.step()}><Icon name={icons.footprints}/>"Step"</button>
+    <button disabled={@is_at_start} on.click={game.step_back()}>
+      <Icon name={icons.undo_2}/>"Step back"
+    </button>
+    <button disabled={@is_at_start} on.click={game.start_over()}>
+      <Icon name={icons.rotate_ccw}/>"Start over"
+    </button>
+  </div>
+  <div class="row">
+    <span class="muted">"Beat"</span>
+    <div class="segmented end" role="group" aria-label="Beat">
+      for tempo in Tempo.all {
+        <button aria-pressed={tempo == game.tempo} on.click={game.set_tempo(tempo)}>
+          {tempo.label}
+        </button>
+      }
+    </div>
+  </div>
+}

@@ -1,0 +1,68 @@
+import test_tabs { css, wait }
+
+import ./playing { dance, open_page, readings, tally }
+
+with test_tabs
+
+test "the keys steer a foot into a print, which lights when it lands" {
+  tab = open_page()
+  expect tab.count(css(".fossil.left")) == 4 and tab.count(css(".fossil.right")) == 4
+  expect readings(tab) == "60 cm, straight" and tab.count(css(".aim.fit")) == 0
+  tab.press("up")
+  expect readings(tab) == "80 cm, straight" and tab.count(css(".aim.fit")) == 1
+  expect tab.is_visible("That fits. Take the step.")
+  tab.press("space")
+  wait(500ms)
+  expect tally(tab) == "0 of 8 prints lit, 0 stray steps"
+  wait(2s)
+  expect tally(tab) == "1 of 8 prints lit, 0 stray steps"
+  expect tab.count(css(".lit.left")) == 1 and tab.is_visible("Next is the right foot")
+}
+
+test "a tight turn crosses the outer foot over, and it lands where the outline was" {
+  tab = open_page()
+  for _ in 0..4 { tab.press("right") }
+  expect readings(tab) == "60 cm, 60° right"
+  expect tab.is_visible("Next is the left foot, crossing over")
+  outline = tab.attribute(css(".outline"), "transform") else panic("no outline")
+  tab.click("Step")
+  wait(2s)
+  expect outline.starts_with(tab.attribute(css(".scuff"), "transform") else panic("no scuff"))
+}
+
+test "a stray step can be taken back, and so can the whole walk" {
+  tab = open_page()
+  expect tab.is_disabled("Step back") and tab.is_disabled("Start over")
+  dance(tab, [Move { pace: 80, turn: 0 }, Move { pace: 140, turn: -45 }])
+  expect tally(tab) == "1 of 8 prints lit, 1 stray step" and readings(tab) == "140 cm, 45° left"
+  tab.press("z")
+  expect tally(tab) == "1 of 8 prints lit, 0 stray steps" and tab.count(css(".scuff")) == 0
+  tab.click("Start over")
+  expect tally(tab) == "0 of 8 prints lit, 0 stray steps" and tab.count(css(".lit")) == 0
+}
+
+test "holding Space keeps the animal walking, until it's let go or the tab is left" {
+  tab = open_page()
+  tab.press("up")
+  tab.key_down("space")
+  wait(1300ms)
+  tab.key_repeat("space")
+  if each(true, false) {
+    tab.key_up("space")
+  } else {
+    tab.hide()
+    tab.show()
+  }
+
+  wait(3s)
+  expect tally(tab) == "2 of 8 prints lit, 0 stray steps"
+}
+
+test "a slow beat takes longer, and lands in the same place" {
+  tab = open_page()
+  tab.click("Slow")
+  dance(tab, [Move { pace: 80, turn: 0 }])
+  expect tab.count(css(".lit")) == 0
+  wait(700ms)
+  expect tab.count(css(".lit")) == 1
+}

@@ -1,0 +1,92 @@
+// The state of play, and the frame loop that moves it on.
+import math { pi }
+
+import ./collection { Exhibit }
+import ./gait { Move }
+import ./geometry { Point }
+import ./posture { Poise }
+import ./rehearsal { Rehearsal }
+import ./steering { Nudge, chase, nudged }
+
+pub table Tempo | label: Str | seconds_a_beat: F64 {
+  slow          | "Slow"     | 1.6
+  steady        | "Steady"   | 0.9
+  quick         | "Quick"    | 0.55
+}
+
+pub var rehearsal = Rehearsal(Exhibit.stroll.slab())
+pub var tempo = Tempo.steady
+pub var poise = Poise {}
+
+// The animal chases the lure while there is one, and otherwise obeys the keys and sliders.
+pub var lure: Point? = none
+var reins = Move { pace: 60, turn: 0 }
+
+// Whether a key or a button is being held down to keep the animal walking.
+var is_urged = false
+
+pub live aim = if @lure is some(lure) { chase(@rehearsal.planned.walk.end(), lure) } else { @reins }
+
+pub fn set_tempo(chosen: Tempo) { @tempo = chosen }
+pub fn lead_to(point: Point) { @lure = point }
+
+pub fn rein(move: Move) {
+  @reins = move
+  @lure = none
+}
+
+pub fn drop_lure() { rein(@aim) }
+pub fn nudge(way: Nudge) { rein(nudged(@aim, way)) }
+pub fn step() { @rehearsal.ask(@aim) }
+
+pub fn start_walking() {
+  step()
+  @is_urged = true
+}
+
+pub fn stop_walking() { @is_urged = false }
+
+pub fn step_back() {
+  stop_walking()
+  @rehearsal.step_back()
+}
+
+pub fn start_over() {
+  stop_walking()
+  @rehearsal = Rehearsal(@rehearsal.landed.slab)
+}
+
+// A key that's let go in another window is never reported.
+task let_go_on_leaving {
+  loop {
+    await Window.wait_for(["blur", "visibilitychange"])
+    stop_walking()
+  }
+}
+
+task animate {
+  var last_frame = await Window.next_frame()
+  loop {
+    now = await Window.next_frame()
+
+    // A hidden tab gets no frames, so a long gap counts as a short one.
+    rehearse(min(now - last_frame, 100.0) / 1000.0)
+    last_frame = now
+  }
+}
+
+fn rehearse(seconds: F64) {
+  beats = seconds / @tempo.seconds_a_beat
+  _ = @rehearsal.advance(beats, if @is_urged { some(@aim) } else { none })
+
+  under_way = @rehearsal.planned.walk.steps.get(@rehearsal.landed.claimed.size)?.move
+  wanted = Poise {
+    curl: F64(under_way?.turn else 0),
+    gaze: F64(@aim.turn) * 0.6,
+    sway: @poise.sway,
+    swing: if under_way is none { 14.0 } else { 30.0 },
+  }
+
+  @poise.ease_toward(wanted, seconds)
+  @poise.sway += if under_way is none { seconds * 1.5 } else { beats * pi }
+}

@@ -1,0 +1,39 @@
+// The keys that steer.
+import widgets/shortcuts { Command }
+
+import ./game
+import ./steering { Nudge }
+
+pub type Order = nudge(Nudge) | step_back | start_over
+
+pub const commands: List<Command<Order>> = [
+  Command { id: :nudge(:faster), label: "Faster", keys: "up" },
+  Command { id: :nudge(:slower), label: "Slower", keys: "down" },
+  Command { id: :nudge(:left), label: "Turn left", keys: "left" },
+  Command { id: :nudge(:right), label: "Turn right", keys: "right" },
+  Command { id: :step_back, label: "Step back", keys: "z" },
+  Command { id: :start_over, label: "Start over", keys: "r" },
+]
+
+var listener = shortcuts.Listener()
+
+// Space steps wherever the focus is. Otherwise it would press the last button that was clicked,
+// which might be "Start over". Enter still presses buttons.
+pub fn press(event: KeyEvent) {
+  if event.key == " " {
+    event.prevent_default()
+    if not event.repeat { game.start_walking() }
+    return
+  }
+
+  order = @listener.press(event, commands) else return
+  match order {
+    :nudge(way) => game.nudge(way)
+    :step_back => game.step_back()
+    :start_over => game.start_over()
+  }
+}
+
+pub fn release(event: KeyEvent) {
+  if event.key == " " { game.stop_walking() }
+}

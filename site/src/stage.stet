@@ -1,0 +1,98 @@
+// The slab with everything on it, and the pointer that leads the animal across it.
+import ./coach { judge }
+import ./dinosaur { Dinosaur }
+import ./drawing { curve, placed, placed_on }
+import ./gait { Pose, slab_height, slab_width }
+import ./game
+import ./geometry { Place, Point }
+import ./posture { Posture }
+import ./prints { Fossils, Glows, Scuffs, foot_shape }
+import ./stone { Stone }
+
+pub view Stage() {
+  <div class="stage">
+    <Stone/>
+    <svg
+      class="scene"
+      viewBox="0 0 {slab_width} {slab_height}"
+      role="img"
+      aria-label="A dinosaur on a slab of footprints"
+      on.pointermove={lead(event)}
+      on.pointerdown={press(event)}
+      on.pointerup={release(event)}
+      on.pointercancel={abandon()}
+      on.pointerleave={abandon()}
+    >
+      <Glows/>
+      <Walk/>
+    </svg>
+  </div>
+}
+
+fn lead(event: PointerEvent) {
+  game.lead_to(Point { x: event.x, y: event.y } * (F64(slab_width) / event.width))
+}
+
+// A mouse aims by hovering, and steps when it's pressed. A finger can't hover, so it aims while
+// it's down, and steps when it's lifted. Sliding it off the slab first calls the step off.
+fn press(event: PointerEvent) {
+  lead(event)
+  if not event.touch and event.button == 0 { game.start_walking() }
+}
+
+fn release(event: PointerEvent) {
+  is_on_slab = 0.0 <= event.x <= event.width and 0.0 <= event.y <= event.height
+  if event.touch and is_on_slab and game.lure is not none { game.step() }
+  if event.touch { game.drop_lure() }
+  game.stop_walking()
+}
+
+fn abandon() {
+  game.stop_walking()
+  game.drop_lure()
+}
+
+view Walk() {
+  live attempt = game.rehearsal.landed
+  live planned = game.rehearsal.planned
+
+  // The flesh stays thin enough to see the prints through.
+  live life = 0.6 * F64(@attempt.lit_count()) / F64(@attempt.slab.steps.size)
+
+  <Scuffs attempt={@attempt}/>
+  <Fossils attempt={@attempt}/>
+  <Dinosaur
+    posture={Posture(@planned.walk, game.rehearsal.beat(), game.poise)}
+    life={@life}
+    display={game.poise.display}
+  />
+  if not @planned.is_matched() {
+    <Aim from={@planned.walk.end()}/>
+  }
+}
+
+// Shows where the next foot would land.
+view Aim(from: Pose) {
+  live foot = from.footfall(game.aim)
+  live course = List.filled_by(7, i => from.during(game.aim, F64(i) / 6.0).point)
+
+  <g class="aim {@foot.side.name}" class.fit={judge(game.rehearsal.planned, @foot) == :fit}>
+    <path class="course" d={curve(@course + [@foot.place().offset(-22.0, 0.0)])}/>
+    <path
+      class="outline"
+      d={foot_shape}
+      transform="{placed_on(@foot.side, @foot.place())} scale(1.1)"
+    />
+  </g>
+  if game.lure is some(point) {
+    <Dragonfly place={Place { point, angle: (point - from.place().point).angle() }}/>
+  }
+}
+
+view Dragonfly(place: Place) {
+  <g class="dragonfly" transform={placed(place)}>
+    <path class="wings" d="M2 0C16-26 0-28 2 0C0 28 16 26 2 0M-1 0C0-26-15-22-1 0C-15 22 0 26-1 0"/>
+    <path d="M6 0H-17" stroke-width="2.5"/>
+    <circle cx="7" r="2.5"/>
+  </g>
+}

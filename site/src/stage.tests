@@ -1,0 +1,41 @@
+import test_tabs { css, wait }
+
+import ./collection { Exhibit }
+import ./playing { open_page, readings, tally }
+
+with test_tabs
+
+// A lure 175 cm ahead asks for a pace of 80, which is the first step of the first slab.
+const bait: Point = Exhibit.stroll.slab().start.place().offset(175.0, 0.0)
+
+test "the mouse aims by hovering, and a click takes one step" {
+  tab = open_page()
+  tab.point_at(css(".scene"), bait.x, bait.y)
+  expect readings(tab) == "80 cm, straight" and tab.count(css(".dragonfly")) == 1
+  tab.pointer_down()
+  tab.pointer_up()
+  wait(2500ms)
+  expect tally(tab) == "1 of 8 prints lit, 0 stray steps"
+  tab.hover("Step")
+  expect tab.count(css(".dragonfly")) == 0
+}
+
+test "a finger aims while it's down, and steps when it's lifted" {
+  tab = open_page()
+  tab.finger_down(css(".scene"), 700.0, 600.0)
+  tab.finger_move(css(".scene"), bait.x, bait.y)
+  expect tab.is_disabled("Step back")
+  tab.finger_up()
+  wait(1500ms)
+  expect tally(tab) == "1 of 8 prints lit, 0 stray steps"
+}
+
+test "a touch that's interrupted, or slid off the slab, takes no step" {
+  tab = open_page()
+  tab.finger_down(css(".scene"), bait.x, bait.y)
+  tab.cancel_touch()
+  tab.finger_down(css(".scene"), bait.x, bait.y)
+  tab.finger_move(css(".scene"), bait.x, -20.0)
+  tab.finger_up()
+  expect tab.is_disabled("Step back")
+}
