@@ -1,7 +1,11 @@
 // The page's layout.
+import widgets/tooltips
+
 import ./collection { Exhibit }
 import ./controls { Advice, Controls, Tally }
+import ./game
 import ./keyboard
+import ./recital { Program }
 import ./stage { Stage }
 
 view Page() {
@@ -16,12 +20,17 @@ view Page() {
           <h2>{Exhibit.stroll.title}</h2>
           <p>{Exhibit.stroll.caption}</p>
         </hgroup>
-        <Tally/>
-        <Advice/>
-        <Controls/>
-        <Instructions/>
+        if game.show is some(show) and game.rehearsal.award() is some(award) {
+          <Program show={show} award={award}/>
+        } else {
+          <Tally/>
+          <Advice/>
+          <Controls/>
+          <Instructions/>
+        }
       </aside>
     </main>
+    <tooltips.Tooltips/>
   </div>
 }
 

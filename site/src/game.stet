@@ -4,6 +4,7 @@ import math { pi }
 import ./collection { Exhibit }
 import ./gait { Move }
 import ./geometry { Point }
+import ./performance { Performance }
 import ./posture { Poise }
 import ./rehearsal { Rehearsal }
 import ./steering { Nudge, chase, nudged }
@@ -15,6 +16,7 @@ pub table Tempo | label: Str | seconds_a_beat: F64 {
 }
 
 pub var rehearsal = Rehearsal(Exhibit.stroll.slab())
+pub var show: Performance? = none
 pub var tempo = Tempo.steady
 pub var poise = Poise {}
 
@@ -54,7 +56,10 @@ pub fn step_back() {
 pub fn start_over() {
   stop_walking()
   @rehearsal = Rehearsal(@rehearsal.landed.slab)
+  @show = none
 }
+
+pub fn perform() { @show = Performance(@rehearsal.landed.slab) }
 
 // A key that's let go in another window is never reported.
 task let_go_on_leaving {
@@ -70,14 +75,15 @@ task animate {
     now = await Window.next_frame()
 
     // A hidden tab gets no frames, so a long gap counts as a short one.
-    rehearse(min(now - last_frame, 100.0) / 1000.0)
+    seconds = min(now - last_frame, 100.0) / 1000.0
+    if @show is none { rehearse(seconds) } else { dance(seconds) }
     last_frame = now
   }
 }
 
 fn rehearse(seconds: F64) {
   beats = seconds / @tempo.seconds_a_beat
-  _ = @rehearsal.advance(beats, if @is_urged { some(@aim) } else { none })
+  if @rehearsal.advance(beats, if @is_urged { some(@aim) } else { none }) { land() }
 
   under_way = @rehearsal.planned.walk.steps.get(@rehearsal.landed.claimed.size)?.move
   wanted = Poise {
@@ -89,4 +95,12 @@ fn rehearse(seconds: F64) {
 
   @poise.ease_toward(wanted, seconds)
   @poise.sway += if under_way is none { seconds * 1.5 } else { beats * pi }
+}
+
+fn land() {
+  if @rehearsal.landed.is_matched() { perform() }
+}
+
+fn dance(seconds: F64) {
+  if edit @show is some(show) { _ = show.advance(seconds) }
 }

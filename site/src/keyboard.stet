@@ -26,7 +26,8 @@ pub fn press(event: KeyEvent) {
     return
   }
 
-  order = @listener.press(event, commands) else return
+  usable = commands.filter(command => game.show is none or command.id == :start_over)
+  order = @listener.press(event, usable) else return
   match order {
     :nudge(way) => game.nudge(way)
     :step_back => game.step_back()

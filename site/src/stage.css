@@ -19,3 +19,6 @@
 }
 
 @keyframes flutter { to { transform: scaleY(0.78) } }
+
+.stage > :global(.stone) { will-change: opacity; transition: opacity 1.2s }
+.dusk > :global(.stone) { opacity: 0.5 }

@@ -7,10 +7,11 @@ import ./game
 import ./geometry { Place, Point }
 import ./posture { Posture }
 import ./prints { Fossils, Glows, Scuffs, foot_shape }
+import ./recital { Dance }
 import ./stone { Stone }
 
 pub view Stage() {
-  <div class="stage">
+  <div class="stage" class.dusk={game.show is not none}>
     <Stone/>
     <svg
       class="scene"
@@ -24,7 +25,7 @@ pub view Stage() {
       on.pointerleave={abandon()}
     >
       <Glows/>
-      <Walk/>
+      if game.show is some(show) { <Dance show={show}/> } else { <Walk/> }
     </svg>
   </div>
 }

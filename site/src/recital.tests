@@ -1,0 +1,37 @@
+import test_tabs { css, wait }
+
+import ./collection { Exhibit }
+import ./playing { dance, open_page, tally }
+
+with test_tabs
+
+const stroll: List<Move> = Exhibit.stroll.slab().moves()
+
+test "matching the slab starts the performance, which goes through every print in order" {
+  tab = open_page()
+  dance(tab, stroll[..7])
+  expect not tab.is_visible("Dance recovered") and tab.count(css(".order")) == 0
+  dance(tab, stroll[7..])
+  expect tab.is_visible("Dance recovered") and tab.count(css(".lit")) == 0
+  expect tab.texts(css(".earned strong")) == ["Matched", "Sure-footed"]
+  wait(3s)
+  expect tab.texts(css(".order")) == ["1", "2", "3"] and tab.count(css(".danced")) == 3
+  wait(4s)
+  expect tab.count(css(".lit")) == 8
+  expect tab.attribute(css(".score li:nth-child(4) svg"), "aria-label") == "80 cm, 30° right"
+  expect tab.attribute(css(".score li:nth-child(8) svg"), "aria-label") == "80 cm, 15° left"
+}
+
+test "the keys don't disturb a performance, which can be watched or tried again" {
+  tab = open_page()
+  dance(tab, stroll)
+  tab.press("z")
+  tab.press("space")
+  wait(7s)
+  expect tab.count(css(".order")) == 8
+  tab.click("Watch again")
+  expect tab.count(css(".order")) == 0 and tab.is_visible("Dance recovered")
+  tab.click("Try again")
+  wait(2s)
+  expect tally(tab) == "0 of 8 prints lit, 0 stray steps" and tab.count(css(".dancer")) == 0
+}
