@@ -1,8 +1,9 @@
 // The page's layout.
+import icons { Icon }
 import widgets/tooltips
 
-import ./collection { Exhibit }
 import ./controls { Advice, Controls, Tally }
+import ./gallery { Gallery, Onward }
 import ./game
 import ./keyboard
 import ./recital { Program }
@@ -10,28 +11,48 @@ import ./stage { Stage }
 
 view Page() {
   <div class="page dark" on.keydown={keyboard.press(event)} on.keyup={keyboard.release(event)}>
-    <header>
-      <h1>"Dance " <em>"of the"</em> " Trackway"</h1>
-    </header>
+    <Masthead/>
     <main>
       <div class="plinth"><Stage/></div>
-      <aside>
-        <hgroup>
-          <h2>{Exhibit.stroll.title}</h2>
-          <p>{Exhibit.stroll.caption}</p>
-        </hgroup>
-        if game.show is some(show) and game.rehearsal.award() is some(award) {
-          <Program show={show} award={award}/>
-        } else {
-          <Tally/>
-          <Advice/>
-          <Controls/>
-          <Instructions/>
-        }
-      </aside>
+      <Panel/>
     </main>
     <tooltips.Tooltips/>
   </div>
+}
+
+view Masthead() {
+  var is_browsing = false
+
+  <header>
+    <h1>"Dance " <em>"of the"</em> " Trackway"</h1>
+    <button class="ghost" on.click={@is_browsing = true}>
+      <Icon name={icons.layout_grid}/>"Slabs"
+    </button>
+  </header>
+  if @is_browsing { <Gallery on.close={@is_browsing = false}/> }
+}
+
+view Panel() {
+  <aside>
+    if game.is_link_damaged {
+      <p class="alert warning" role="alert">
+        "That link is damaged, so here is the first slab instead."
+      </p>
+    }
+    <hgroup>
+      <h2>{game.venue.title()}</h2>
+      <p>{game.venue.caption()}</p>
+    </hgroup>
+    if game.show is some(show) and game.rehearsal.award() is some(award) {
+      <Program show={show} award={award}/>
+      <Onward/>
+    } else {
+      <Tally/>
+      <Advice/>
+      <Controls/>
+      <Instructions/>
+    }
+  </aside>
 }
 
 view Instructions() {

@@ -1,13 +1,16 @@
 // The state of play, and the frame loop that moves it on.
 import math { pi }
+import router
 
 import ./collection { Exhibit }
 import ./gait { Move }
 import ./geometry { Point }
 import ./performance { Performance }
 import ./posture { Poise }
+import ./progress
 import ./rehearsal { Rehearsal }
 import ./steering { Nudge, chase, nudged }
+import ./venue { Venue }
 
 pub table Tempo | label: Str | seconds_a_beat: F64 {
   slow          | "Slow"     | 1.6
@@ -15,14 +18,20 @@ pub table Tempo | label: Str | seconds_a_beat: F64 {
   quick         | "Quick"    | 0.55
 }
 
-pub var rehearsal = Rehearsal(Exhibit.stroll.slab())
+const first_move = Move { pace: 60, turn: 0 }
+
+live asked_for = Venue.read(router.query("slab") else Exhibit.stroll.name)
+pub live is_link_damaged = @asked_for is none
+pub live venue = @asked_for else Venue.exhibit(:stroll)
+
+pub var rehearsal = Rehearsal(@venue.slab())
 pub var show: Performance? = none
 pub var tempo = Tempo.steady
 pub var poise = Poise {}
 
 // The animal chases the lure while there is one, and otherwise obeys the keys and sliders.
 pub var lure: Point? = none
-var reins = Move { pace: 60, turn: 0 }
+var reins = first_move
 
 // Whether a key or a button is being held down to keep the animal walking.
 var is_urged = false
@@ -55,11 +64,18 @@ pub fn step_back() {
 
 pub fn start_over() {
   stop_walking()
-  @rehearsal = Rehearsal(@rehearsal.landed.slab)
+  rein(first_move)
+  @rehearsal = Rehearsal(@venue.slab())
   @show = none
 }
 
 pub fn perform() { @show = Performance(@rehearsal.landed.slab) }
+
+task follow_address {
+  restart on @venue
+
+  start_over()
+}
 
 // A key that's let go in another window is never reported.
 task let_go_on_leaving {
@@ -98,7 +114,9 @@ fn rehearse(seconds: F64) {
 }
 
 fn land() {
-  if @rehearsal.landed.is_matched() { perform() }
+  award = @rehearsal.award() else return
+  if @venue is :exhibit(exhibit) { progress.record(exhibit, award) }
+  perform()
 }
 
 fn dance(seconds: F64) {

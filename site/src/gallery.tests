@@ -1,0 +1,64 @@
+import test_tabs { css, role, wait }
+
+import ./playing { dance, open_page, tally }
+
+with test_tabs
+
+test "stars are kept after a reload, and only a matched slab gives its route away" {
+  tab = open_page()
+  dance(tab, Exhibit.stroll.slab().moves())
+  tab.click("Next slab")
+  expect tab.is_visible("The Dash") and tally(tab) == "0 of 11 prints lit, 0 stray steps"
+  tab.reload()
+  tab.click("Slabs")
+  expect tab.texts(css(".stars"))[..3] == ["★★☆", "☆☆☆", "☆☆☆"]
+  expect tab.count(css(".route")) == 1 and tab.has_text(css(".current"), "The Dash")
+}
+
+test "an unbroken dance earns three stars, which a worse one doesn't take away" {
+  tab = open_page()
+  moves = Exhibit.stroll.slab().moves()
+  for i, move in moves {
+    tab.type("Pace", "{move.pace}")
+    tab.type("Turn", "{move.turn}")
+    tab.click("Step")
+    while tab.count(css(".lit")) < i { wait(100ms) }
+  }
+
+  wait(1500ms)
+  expect tab.count(css(".earned")) == 3
+  tab.click("Try again")
+  dance(tab, moves)
+  expect tab.count(css(".earned")) == 2
+  tab.click("Slabs")
+  expect tab.texts(css(".stars"))[0] == "★★★"
+}
+
+test "choosing a slab in the middle of a step starts it afresh, and Back returns" {
+  tab = open_page()
+  tab.click("Step")
+  tab.click("Slabs")
+  tab.click(css("nav a:last-child"))
+  wait(2s)
+  expect tab.count(css("dialog")) == 0 and tally(tab) == "0 of 30 prints lit, 0 stray steps"
+  tab.back()
+  expect tally(tab) == "0 of 8 prints lit, 0 stray steps"
+}
+
+test "a slab that's dug up has an address of its own, and can be matched" {
+  tab = open_page()
+  tab.click("Slabs")
+  tab.click("Dig up a new slab")
+  tab.reload()
+  address = tab.address()
+  slab = link.decode(address.cut('=').1 else "") else panic("the address has no slab")
+  dance(tab, slab.moves())
+  expect tab.is_visible("A New Find") and tab.is_visible("Dance recovered")
+  tab.click("Dig up another slab")
+  expect tab.address() != address and not tab.is_visible("Dance recovered")
+}
+
+test "a damaged link says so, and shows the first slab" {
+  tab = open_page("/?slab=012c01")
+  expect tab.has_text(role(:alert), "That link is damaged") and tab.is_visible("The Morning Stroll")
+}
