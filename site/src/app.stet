@@ -1,5 +1,6 @@
 // The page's layout.
 import icons { Icon }
+import widgets/toasts
 import widgets/tooltips
 
 import ./controls { Advice, Controls, Tally }
@@ -8,6 +9,7 @@ import ./game
 import ./keyboard
 import ./recital { Program }
 import ./stage { Stage }
+import ./studio { Share, Studio }
 
 view Page() {
   <div class="page dark" on.keydown={keyboard.press(event)} on.keyup={keyboard.release(event)}>
@@ -16,6 +18,7 @@ view Page() {
       <div class="plinth"><Stage/></div>
       <Panel/>
     </main>
+    <toasts.ToastList/>
     <tooltips.Tooltips/>
   </div>
 }
@@ -25,6 +28,7 @@ view Masthead() {
 
   <header>
     <h1>"Dance " <em>"of the"</em> " Trackway"</h1>
+    <a class="button ghost" href="?slab=mud"><Icon name={icons.footprints}/>"Make your own"</a>
     <button class="ghost" on.click={@is_browsing = true}>
       <Icon name={icons.layout_grid}/>"Slabs"
     </button>
@@ -47,11 +51,16 @@ view Panel() {
       <Program show={show} award={award}/>
       <Onward/>
     } else {
-      <Tally/>
-      <Advice/>
+      if game.venue == :mud {
+        <Studio/>
+      } else {
+        <Tally/>
+        <Advice/>
+      }
       <Controls/>
       <Instructions/>
     }
+    if game.venue is :find(_) { <Share/> }
   </aside>
 }
 

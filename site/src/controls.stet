@@ -63,7 +63,9 @@ pub view Controls() {
     <span class="reading">{describe_turn(game.aim.turn)}</span>
   </div>
   <div class="buttons">
-    <button class="primary" on.click={game.step()}><Icon name={icons.footprints}/>"Step"</button>
+    <button class="primary" disabled={not game.rehearsal.can_go_on()} on.click={game.step()}>
+      <Icon name={icons.footprints}/>"Step"
+    </button>
     <button disabled={@is_at_start} on.click={game.step_back()}>
       <Icon name={icons.undo_2}/>"Step back"
     </button>

@@ -2,6 +2,7 @@
 // the next one while the foot is in the air, but its print only lights when the foot lands.
 import ./attempt { Attempt }
 import ./gait { Move }
+import ./link { most_steps }
 import ./run { Run }
 
 pub table Award | stars: Int | title: Str    | condition: Str {
@@ -26,9 +27,18 @@ pub fn Rehearsal.beat(self) -> F64 { F64(@landed.claimed.size) + @part_of_step }
 pub fn Rehearsal.is_moving(self) -> Bool { @steps_ahead() > 0 }
 fn Rehearsal.steps_ahead(self) -> Int { @planned.claimed.size - @landed.claimed.size }
 
+// A walk ends at the last print. Mud has none to match, so there it ends when a link would be full.
+pub fn Rehearsal.can_go_on(self) -> Bool {
+  if @planned.slab.is_empty() {
+    @planned.claimed.size < most_steps
+  } else {
+    not @planned.is_matched()
+  }
+}
+
 // One step can wait behind the one that's under way. Any more are dropped.
 pub fn Rehearsal.ask(edit self, move: Move) {
-  if @steps_ahead() < 2 and not @planned.is_matched() { @planned.step(move) }
+  if @steps_ahead() < 2 and @can_go_on() { @planned.step(move) }
 }
 
 // Lets part of a beat go by, and returns whether a foot landed. `onward` is the move to make
@@ -59,9 +69,9 @@ pub fn Rehearsal.step_back(edit self) {
 }
 
 pub fn Rehearsal.award(self) -> Award? {
-  claim (result is not none) == @landed.is_matched()
+  claim (result is not none) == (@landed.is_matched() and not @landed.slab.is_empty())
 
-  if not @landed.is_matched() { return none }
+  if @landed.slab.is_empty() or not @landed.is_matched() { return none }
   if @landed.stray_count() > 0 { return Award.matched }
   if @has_stopped { Award.sure_footed } else { Award.unbroken }
 }

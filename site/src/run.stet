@@ -24,6 +24,7 @@ pub fn Run.record(start: Pose, moves: [Move]) -> Run {
   run
 }
 
+pub fn Run.is_empty(self) -> Bool { @steps.is_empty() }
 pub fn Run.end(self) -> Pose { @steps.last()?.to else @start }
 pub fn Run.moves(self) -> List<Move> { @steps.map(step => step.move) }
 pub fn Run.prints(self) -> List<Print> { @steps.map(step => step.print) }

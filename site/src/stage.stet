@@ -6,12 +6,12 @@ import ./gait { Pose, slab_height, slab_width }
 import ./game
 import ./geometry { Place, Point }
 import ./posture { Posture }
-import ./prints { Fossils, Glows, Scuffs, foot_shape }
+import ./prints { Fossil, Fossils, Glows, Scuffs, foot_shape }
 import ./recital { Dance }
 import ./stone { Stone }
 
 pub view Stage() {
-  <div class="stage" class.dusk={game.show is not none}>
+  <div class="stage" class.dusk={game.show is not none} class.mud={game.venue == :mud}>
     <Stone/>
     <svg
       class="scene"
@@ -56,18 +56,27 @@ fn abandon() {
 view Walk() {
   live attempt = game.rehearsal.landed
   live planned = game.rehearsal.planned
+  live is_mud = @attempt.slab.is_empty()
 
-  // The flesh stays thin enough to see the prints through.
-  live life = 0.6 * F64(@attempt.lit_count()) / F64(@attempt.slab.steps.size)
+  // On stone, the flesh stays thin enough to see the prints through.
+  live life = if @is_mud {
+    1.0
+  } else {
+    0.6 * F64(@attempt.lit_count()) / F64(@attempt.slab.steps.size)
+  }
 
-  <Scuffs attempt={@attempt}/>
-  <Fossils attempt={@attempt}/>
+  if @is_mud {
+    for i, print in @attempt.walk.prints() key i { <Fossil print={print} is_lit={false}/> }
+  } else {
+    <Scuffs attempt={@attempt}/>
+    <Fossils attempt={@attempt}/>
+  }
   <Dinosaur
     posture={Posture(@planned.walk, game.rehearsal.beat(), game.poise)}
     life={@life}
     display={game.poise.display}
   />
-  if not @planned.is_matched() {
+  if game.rehearsal.can_go_on() {
     <Aim from={@planned.walk.end()}/>
   }
 }
