@@ -8,6 +8,7 @@ import ./gallery { Gallery, Onward }
 import ./game
 import ./keyboard
 import ./recital { Program }
+import ./sound
 import ./stage { Stage }
 import ./studio { Share, Studio }
 
@@ -31,6 +32,15 @@ view Masthead() {
     <a class="button ghost" href="?slab=mud"><Icon name={icons.footprints}/>"Make your own"</a>
     <button class="ghost" on.click={@is_browsing = true}>
       <Icon name={icons.layout_grid}/>"Slabs"
+    </button>
+    <button
+      class="ghost icon"
+      aria-label="Sound"
+      data-tip="Sound"
+      aria-pressed={sound.is_on}
+      on.click={sound.toggle()}
+    >
+      <Icon name={if sound.is_on { icons.volume_2 } else { icons.volume_x }}/>
     </button>
   </header>
   if @is_browsing { <Gallery on.close={@is_browsing = false}/> }

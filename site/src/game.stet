@@ -9,6 +9,7 @@ import ./performance { Performance }
 import ./posture { Poise }
 import ./progress
 import ./rehearsal { Rehearsal }
+import ./sound
 import ./steering { Nudge, chase, nudged }
 import ./venue { Venue }
 
@@ -48,7 +49,11 @@ pub fn rein(move: Move) {
 
 pub fn drop_lure() { rein(@aim) }
 pub fn nudge(way: Nudge) { rein(nudged(@aim, way)) }
-pub fn step() { @rehearsal.ask(@aim) }
+
+pub fn step() {
+  sound.wake()
+  @rehearsal.ask(@aim)
+}
 
 pub fn start_walking() {
   step()
@@ -114,11 +119,20 @@ fn rehearse(seconds: F64) {
 }
 
 fn land() {
+  last = @rehearsal.landed.claimed.size - 1
+  if @rehearsal.landed.claimed[last] is none {
+    sound.thud()
+  } else {
+    sound.chime(@rehearsal.landed.walk.steps[last].move)
+  }
+
   award = @rehearsal.award() else return
   if @venue is :exhibit(exhibit) { progress.record(exhibit, award) }
   perform()
 }
 
 fn dance(seconds: F64) {
-  if edit @show is some(show) { _ = show.advance(seconds) }
+  if edit @show is some(show) and show.advance(seconds) {
+    sound.chime(show.slab.steps[show.steps_done() - 1].move)
+  }
 }
