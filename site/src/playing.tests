@@ -7,6 +7,9 @@ pub fn open_page(address: Str = "/") -> BrowserTab {
   tab = open_blank_tab()
   tab.set_frame_rate(10)
   tab.visit(address)
+
+  // Sound needs Chromium, which is much slower than the simulated browser.
+  if tab.attribute("Sound", "aria-pressed") == "true" { tab.click("Sound") }
   tab
 }
 

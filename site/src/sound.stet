@@ -15,10 +15,13 @@ var audio: AudioContext? = none
 
 // Some browsers only let sound be started by a click or a key press, and not by a later frame.
 pub fn wake() {
-  if @audio is none and window.supports("AudioContext") { @audio = AudioContext() }
+  if @is_on and @audio is none and window.supports("AudioContext") { @audio = AudioContext() }
 }
 
-pub fn toggle() { @muted.set(@is_on) }
+pub fn toggle() {
+  @muted.set(@is_on)
+  wake()
+}
 
 pub fn thud() { ring(75.0, loudness: 0.35, seconds: 0.25) }
 

@@ -1,6 +1,6 @@
-import test_tabs
+import test_tabs { css, open_tab, wait }
 
-import ./playing { open_page }
+import ./playing { dance, open_page }
 
 test "the notes run from the slowest left turn to the fastest right turn" {
   expect pitch(Move { pace: 40, turn: -90 }) == 220.0
@@ -9,9 +9,18 @@ test "the notes run from the slowest left turn to the fastest right turn" {
 }
 
 test "sound stays off after a reload" with test_tabs {
-  tab = open_page()
+  tab = open_tab("/")
   expect tab.attribute("Sound", "aria-pressed") == "true"
   tab.click("Sound")
   tab.reload()
   expect tab.attribute("Sound", "aria-pressed") == "false"
+}
+
+test "a slab can be matched and performed with the sound on" with test_tabs {
+  set_time_limit(120s)
+  tab = open_page("/?slab=012c01900000645a645a645a645a")
+  tab.click("Sound")
+  dance(tab, [Move { pace: 100, turn: 0 }; 4])
+  wait(4s)
+  expect tab.texts(css(".order")) == ["1", "2", "3", "4"]
 }
