@@ -24,8 +24,6 @@ main {
 .plinth { justify-self: center; width: min(100%, (100dvh - 6rem) * 1100 / 780) }
 aside { display: grid; gap: 1.1rem; z-index: 1 }
 
-@media (hover: hover) { .with-touch { display: none } }
-@media (hover: none) { .with-mouse { display: none } }
 @media (max-height: 40rem) { main { align-items: start } }
 
 @media (max-width: 50rem) {

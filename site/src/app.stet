@@ -6,6 +6,7 @@ import widgets/tooltips
 import ./controls { Advice, Controls, Tally }
 import ./gallery { Gallery, Onward }
 import ./game
+import ./help { Help, Instructions }
 import ./keyboard
 import ./recital { Program }
 import ./sound
@@ -26,6 +27,7 @@ view Page() {
 
 view Masthead() {
   var is_browsing = false
+  var is_helping = false
 
   <header>
     <h1>"Dance " <em>"of the"</em> " Trackway"</h1>
@@ -42,7 +44,11 @@ view Masthead() {
     >
       <Icon name={if sound.is_on { icons.volume_2 } else { icons.volume_x }}/>
     </button>
+    <button class="ghost icon" aria-label="Help" data-tip="Help" on.click={@is_helping = true}>
+      <Icon name={icons.circle_question_mark}/>
+    </button>
   </header>
+  if @is_helping { <Help on.close={@is_helping = false}/> }
   if @is_browsing { <Gallery on.close={@is_browsing = false}/> }
 }
 
@@ -72,13 +78,4 @@ view Panel() {
     }
     if game.venue is :find(_) { <Share/> }
   </aside>
-}
-
-view Instructions() {
-  <p class="muted with-mouse">
-    "Point ahead of the dinosaur, and it chases your dragonfly. Click to step, or hold to keep walking. The arrow keys and Space work too."
-  </p>
-  <p class="muted with-touch">
-    "Drag ahead of the dinosaur, and it chases your dragonfly. Lift your finger to step."
-  </p>
 }

@@ -1,0 +1,42 @@
+// How to play.
+import widgets/dialog
+import widgets/shortcuts
+
+import ./keyboard
+import ./matching { reach, twist }
+
+pub view Instructions() {
+  <p class="muted with-mouse">
+    "Point ahead of the dinosaur, and it chases your dragonfly. Click to step, or hold to keep "
+    "walking. The arrow keys and Space work too."
+  </p>
+  <p class="muted with-touch">
+    "Drag ahead of the dinosaur, and it chases your dragonfly. Lift your finger to step."
+  </p>
+}
+
+pub view Help(on.close) {
+  <dialog.Dialog aria-label="How to play" on.close={on.close()}>
+    <div class="stack">
+      <h2>"How to play"</h2>
+      <p>
+        "An animal danced here long ago. Put a foot in each of its prints, and it will dance again. "
+        <strong class="left">"Left feet are amber"</strong>", and "
+        <strong class="right">"right feet are teal"</strong>
+        ". A print's small spur is on its inner side."
+      </p>
+      <p>
+        "You choose the pace and the turn, and the legs do the rest. The farther off the dragonfly "
+        "is, the longer the stride. The dotted outline shows where the next foot will land, and you "
+        "can aim it while the last is still in the air."
+      </p>
+      <p>
+        "A print lights when the proper foot lands within {reach} cm and {twist}° of it. If no print "
+        "is in reach, step back and try another way."
+      </p>
+      <p>"Space takes a step, and holding it keeps the animal walking."</p>
+      <shortcuts.Sheet commands={keyboard.commands}/>
+      <button class="primary" on.click={on.close()}>"Back to the slab"</button>
+    </div>
+  </dialog.Dialog>
+}
