@@ -27,7 +27,7 @@ aside { display: grid; gap: 1.1rem; z-index: 1 }
 @media (max-height: 40rem) { main { align-items: start } }
 
 @media (max-width: 50rem) {
-  header { padding: 0.5rem 0.75rem }
+  header { gap: 0; padding: 0.5rem 0.25rem 0.5rem 0.75rem }
   h1 { font-size: 1.2rem }
   main { grid-template-columns: minmax(0, 1fr); align-content: start; gap: 1rem; padding: 0 0.25rem 1rem }
   aside { padding: 0 0.75rem }

@@ -31,9 +31,11 @@ view Masthead() {
 
   <header>
     <h1>"Dance " <em>"of the"</em> " Trackway"</h1>
-    <a class="button ghost" href="?slab=mud"><Icon name={icons.footprints}/>"Make your own"</a>
-    <button class="ghost" on.click={@is_browsing = true}>
-      <Icon name={icons.layout_grid}/>"Slabs"
+    <a class="button ghost" href="?slab=mud" aria-label="Make your own">
+      <Icon name={icons.footprints}/><span class="wide-only">"Make your own"</span>
+    </a>
+    <button class="ghost" aria-label="Slabs" on.click={@is_browsing = true}>
+      <Icon name={icons.layout_grid}/><span class="wide-only">"Slabs"</span>
     </button>
     <button
       class="ghost icon"

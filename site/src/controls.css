@@ -13,3 +13,10 @@ p { margin: 0 }
 
 .buttons { display: grid; grid-template-columns: 1fr 1fr; gap: 0.5rem }
 .buttons .primary { grid-column: 1 / -1 }
+
+/* On a phone, what's needed while playing comes straight after the slab. */
+@media (max-width: 50rem) {
+  .tally, .buttons, .advice { order: -1 }
+  .buttons { grid-template-columns: 1fr auto auto; order: -2 }
+  .buttons .primary { grid-column: auto }
+}

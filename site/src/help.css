@@ -2,5 +2,9 @@ h2 { font: 1.6rem var(--font-heading) }
 p { margin: 0 }
 strong { color: var(--glow) }
 
-@media (pointer: coarse) { .with-mouse { display: none } }
+@media (pointer: coarse) {
+  .with-mouse { display: none }
+}
+
 @media not (pointer: coarse) { .with-touch { display: none } }
+@media (max-width: 50rem) { .with-touch { order: -2 } }

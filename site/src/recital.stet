@@ -4,6 +4,7 @@ import icons { Icon }
 import ./controls { describe_turn }
 import ./dinosaur { Dinosaur }
 import ./drawing { curve, pair, placed }
+import ./framing
 import ./gait { Move }
 import ./game
 import ./geometry { Place, Point, toward }
@@ -18,7 +19,12 @@ pub view Dance(show: Performance) {
   for i, step in show.slab.steps key i {
     <Fossil print={step.print} is_lit={i < @done}/>
     if i < @done {
-      <text class="order" x={step.print.x} y={step.print.y}>"{i + 1}"</text>
+      <text
+        class="order"
+        transform={placed(Place { ..step.print.place(), angle: framing.upright })}
+      >
+        "{i + 1}"
+      </text>
     }
   }
   <Ribbon points={show.ribbon()}/>

@@ -2,9 +2,10 @@
 import ./coach { judge }
 import ./dinosaur { Dinosaur }
 import ./drawing { curve, placed, placed_on }
-import ./gait { Pose, slab_height, slab_width }
+import ./framing
+import ./gait { Pose }
 import ./game
-import ./geometry { Place, Point }
+import ./geometry { Place }
 import ./posture { Posture }
 import ./prints { Fossil, Fossils, Glows, Scuffs, foot_shape }
 import ./recital { Dance }
@@ -15,7 +16,7 @@ pub view Stage() {
     <Stone/>
     <svg
       class="scene"
-      viewBox="0 0 {slab_width} {slab_height}"
+      viewBox="0 0 {framing.width} {framing.height}"
       role="img"
       aria-label="A dinosaur on a slab of footprints"
       on.pointermove={lead(event)}
@@ -25,14 +26,14 @@ pub view Stage() {
       on.pointerleave={abandon()}
     >
       <Glows/>
-      if game.show is some(show) { <Dance show={show}/> } else { <Walk/> }
+      <g transform={framing.transform}>
+        if game.show is some(show) { <Dance show={show}/> } else { <Walk/> }
+      </g>
     </svg>
   </div>
 }
 
-fn lead(event: PointerEvent) {
-  game.lead_to(Point { x: event.x, y: event.y } * (F64(slab_width) / event.width))
-}
+fn lead(event: PointerEvent) { game.lead_to(framing.point_under(event)) }
 
 // A mouse aims by hovering, and steps when it's pressed. A finger can't hover, so it aims while
 // it's down, and steps when it's lifted. Sliding it off the slab first calls the step off.

@@ -1,6 +1,7 @@
 import test_tabs { css, wait }
 
 import ./collection { Exhibit }
+import ./geometry { Point }
 import ./playing { open_page, readings, tally }
 
 with test_tabs
@@ -38,4 +39,17 @@ test "a touch that's interrupted, or slid off the slab, takes no step" {
   tab.finger_move(css(".scene"), bait.x, -20.0)
   tab.finger_up()
   expect tab.is_disabled("Step back")
+}
+
+test "on a phone the slab stands on end, fits the screen, and follows a finger" {
+  tab = open_page()
+  tab.resize(390, 800)
+  wait(200ms)
+  expect tab.attribute(css(".scene"), "viewBox") == "0 0 780 1100"
+  box = tab.bounding_box(css(".scene"))
+  expect box.x >= 0.0 and box.x + box.width <= 390.0 and box.y + box.height <= 800.0
+  tab.finger_down(css(".scene"), bait.y, 1100.0 - bait.x)
+  tab.finger_up()
+  wait(1500ms)
+  expect tally(tab) == "1 of 8 prints lit, 0 stray steps"
 }

@@ -1,11 +1,11 @@
 // The bare slab. It has an <svg> to itself, so that its costly filters aren't run on every frame.
-import ./gait { slab_height, slab_width }
+import ./framing
 
 const outline = "M38 30L190 12 330 22 470 8 640 20 790 10 930 24 1040 14 1084 58 1090 210 1080 330 1092 480 1082 620 1088 716 1040 764 880 758 740 770 590 760 430 770 280 758 130 768 44 754 12 700 20 560 8 420 18 270 10 120Z"
 const cracks = "M790 10l-14 52 22 40-18 46 10 38M798 102l44 20 20 36M8 420l58 12 34-16 52 22 30-4M100 416l12-44M590 760l16-48-20-34 14-40M1092 480l-50 18-26 40-44 8"
 
 pub view Stone() {
-  <svg class="stone" viewBox="0 0 {slab_width} {slab_height}" aria-hidden="true">
+  <svg class="stone" viewBox="0 0 {framing.width} {framing.height}" aria-hidden="true">
     <defs>
       <radialGradient id="lamplight" cx="45%" cy="40%" r="75%">
         <stop offset="0" stop-color="#85735e"/>
@@ -39,7 +39,7 @@ pub view Stone() {
         <feComposite in2="relief" operator="arithmetic" k1="1"/>
       </filter>
     </defs>
-    <g filter="url(#grain)">
+    <g filter="url(#grain)" transform={framing.transform}>
       <path d={outline} fill="#2b231f" transform="translate(3 13)"/>
       <path d={outline} fill="url(#lamplight)" stroke="#8d7c68" stroke-width="2"/>
       <path class="crack" d={cracks}/>
