@@ -1,4 +1,4 @@
-h2 { font: 1.6rem var(--font-heading) }
+h2 { font: 1.6rem var(--font-heading); outline: none }
 p { margin: 0 }
 strong { color: var(--glow) }
 

@@ -18,7 +18,7 @@ pub view Instructions() {
 pub view Help(on.close) {
   <dialog.Dialog aria-label="How to play" on.close={on.close()}>
     <div class="stack">
-      <h2>"How to play"</h2>
+      <h2 tabindex="-1" autofocus>"How to play"</h2>
       <p>
         "An animal danced here long ago. Put a foot in each of its prints, and it will dance again. "
         <strong class="left">"Left feet are amber"</strong>", and "

@@ -17,10 +17,11 @@ pub const commands: List<Command<Order>> = [
 
 var listener = shortcuts.Listener()
 
-// Space steps wherever the focus is. Otherwise it would press the last button that was clicked,
-// which might be "Start over". Enter still presses buttons.
+// During a walk, Space steps wherever the focus is. Otherwise it would press the last button that
+// was clicked, which might be "Start over". Enter still presses buttons.
 pub fn press(event: KeyEvent) {
-  if event.key == " " {
+  // A Space that's still held from the last step mustn't scroll the performance away.
+  if event.key == " " and (game.show is none or event.repeat) {
     event.prevent_default()
     if not event.repeat { game.start_walking() }
     return

@@ -29,7 +29,7 @@ test "the keys don't disturb a performance, which can be watched or tried again"
   tab.press("space")
   wait(7s)
   expect tab.count(css(".order")) == 8
-  tab.click("Watch again")
+  tab.press_in("Watch again", "space")
   expect tab.count(css(".order")) == 0 and tab.is_visible("Dance recovered")
   tab.click("Try again")
   wait(2s)
