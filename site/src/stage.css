@@ -22,4 +22,3 @@
 
 .stage > :global(.stone) { will-change: opacity; transition: opacity 1.2s }
 .dusk > :global(.stone) { opacity: 0.5 }
-.mud > :global(.stone) { filter: sepia(0.5) saturate(1.3) blur(0.7px) }

@@ -12,8 +12,8 @@ import ./recital { Dance }
 import ./stone { Stone }
 
 pub view Stage() {
-  <div class="stage" class.dusk={game.show is not none} class.mud={game.venue == :mud}>
-    <Stone/>
+  <div class="stage" class.dusk={game.show is not none}>
+    <Stone is_wet={game.venue == :mud}/>
     <svg
       class="scene"
       viewBox="0 0 {framing.width} {framing.height}"

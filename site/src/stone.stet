@@ -4,8 +4,13 @@ import ./framing
 const outline = "M38 30L190 12 330 22 470 8 640 20 790 10 930 24 1040 14 1084 58 1090 210 1080 330 1092 480 1082 620 1088 716 1040 764 880 758 740 770 590 760 430 770 280 758 130 768 44 754 12 700 20 560 8 420 18 270 10 120Z"
 const cracks = "M790 10l-14 52 22 40-18 46 10 38M798 102l44 20 20 36M8 420l58 12 34-16 52 22 30-4M100 416l12-44M590 760l16-48-20-34 14-40M1092 480l-50 18-26 40-44 8"
 
-pub view Stone() {
-  <svg class="stone" viewBox="0 0 {framing.width} {framing.height}" aria-hidden="true">
+pub view Stone(is_wet: Bool) {
+  <svg
+    class="stone"
+    class.wet={is_wet}
+    viewBox="0 0 {framing.width} {framing.height}"
+    aria-hidden="true"
+  >
     <defs>
       <radialGradient id="lamplight" cx="45%" cy="40%" r="75%">
         <stop offset="0" stop-color="#85735e"/>
@@ -22,7 +27,7 @@ pub view Stone() {
         <feTurbulence
           type="fractalNoise"
           baseFrequency="0.008 0.02"
-          numOctaves="6"
+          numOctaves={if is_wet { 2 } else { 6 }}
           seed="7"
           result="noise"
         />
@@ -42,7 +47,7 @@ pub view Stone() {
     <g filter="url(#grain)" transform={framing.transform}>
       <path d={outline} fill="#2b231f" transform="translate(3 13)"/>
       <path d={outline} fill="url(#lamplight)" stroke="#8d7c68" stroke-width="2"/>
-      <path class="crack" d={cracks}/>
+      if not is_wet { <path class="crack" d={cracks}/> }
       <g transform="translate(50 725) rotate(-28)"><Fern/></g>
       <g transform="translate(1055 55) rotate(140) scale(0.8)"><Fern/></g>
     </g>
