@@ -27,7 +27,7 @@ You choose a pace and a turn for each step, and a dotted outline shows where the
 
 ## The rules
 
-A foot *fits* a print if it's the same foot, within 22 cm and 25°. A print that's lit can't be claimed again.
+A foot *fits* a print if it's the same foot, within 22 cm and 30°. A print that's lit can't be claimed again.
 
 These are **proved**, for every slab and every walk:
 

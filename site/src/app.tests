@@ -7,7 +7,7 @@ with test_tabs
 test "the help lists the keys, which don't steer while it's open" {
   tab = open_page()
   tab.click("Help")
-  expect tab.has_text(css("dialog"), "within 22 cm and 25°") and tab.is_visible("Turn left")
+  expect tab.has_text(css("dialog"), "within 22 cm and 30°") and tab.is_visible("Turn left")
   tab.press("up")
   tab.click("Back to the slab")
   expect readings(tab) == "60 cm, straight"

@@ -32,8 +32,8 @@ pub fn Exhibit.slab(self) -> Run {
       (120, 0), (120, -15), (100, -60), (100, -60), (100, -60), (100, -60), (100, -30),
     ]))
     :courtship => centered(315, phrase([
-      (140, 0), (140, 0), (100, -30), (80, -45), (80, -60), (80, -45), (60, -15), (40, 90),
-      (40, 45), (80, -60), (80, -45), (80, -60), (100, -30), (140, -15), (140, 0),
+      (140, 0), (140, 0), (100, -30), (80, -45), (80, -60), (80, -45), (60, -15), (60, 90),
+      (60, 45), (60, -60), (80, -45), (80, -60), (100, -30), (140, -15), (140, 0),
     ]))
     :clover =>
       centered(0, repeated(4, [(140, 0), (140, 0), (80, 60), (60, 75), (60, 75), (80, 60)]))

@@ -9,9 +9,9 @@ pub const slab_height = 780
 // The hips stay this far inside the slab, which keeps even the longest stride on the stone.
 pub const margin = 120
 
-pub const slowest = 40
+pub const slowest = 20
 pub const fastest = 140
-pub const tightest = 90
+pub const tightest = 120
 
 // On a straight line, each foot lands this far to its own side.
 const straddle = 24.0
@@ -90,10 +90,11 @@ pub fn Pose.standing_foot(self, side: Side) -> Print { plant(side, @place(), 0.0
 
 pub fn Move.crosses(self, foot: Side) -> Bool { spread(foot, self) < 0.0 }
 
-// How far to its own side a foot lands. A turn draws the outer foot inward.
+// How far to its own side a foot lands. A turn draws the outer foot inward, as far as the other
+// foot's line.
 fn spread(foot: Side, move: Move) -> F64 {
   turn_away = max(0.0, -foot.sign * F64(move.turn))
-  straddle * (1.0 - turn_away / F64(crossing_turn))
+  straddle * max(-1.0, 1.0 - turn_away / F64(crossing_turn))
 }
 
 fn plant(side: Side, hips: Place, ahead: F64, outward: F64) -> Print {

@@ -3,7 +3,7 @@ import ./gait { Degrees, Print }
 
 // How many centimeters and degrees a foot may be out by, and still fit a print.
 pub const reach = 22
-pub const twist = 25
+pub const twist = 30
 
 pub fn squared_distance(a: Print, b: Print) -> Int {
   claim result >= 0

@@ -1,11 +1,11 @@
 const foot = Print { side: :left, x: 100, y: 100, angle: 10 }
 
-test "a foot fits within 22 cm and 25 degrees, either way round" {
+test "a foot fits within 22 cm and 30 degrees, either way round" {
   expect fits(foot, Print { ..foot, x: 122 }) and not fits(foot, Print { ..foot, x: 123 })
   expect fits(foot, Print { ..foot, x: 85, y: 115 })
   expect not fits(foot, Print { ..foot, x: 84, y: 116 })
-  expect fits(foot, Print { ..foot, angle: 35 }) and not fits(foot, Print { ..foot, angle: 36 })
-  expect fits(foot, Print { ..foot, angle: 345 }) and not fits(foot, Print { ..foot, angle: 344 })
+  expect fits(foot, Print { ..foot, angle: 40 }) and not fits(foot, Print { ..foot, angle: 41 })
+  expect fits(foot, Print { ..foot, angle: 340 }) and not fits(foot, Print { ..foot, angle: 339 })
 }
 
 test "a left foot passes over a right print, however exactly it lands" {

@@ -3,7 +3,6 @@ import browser
 import storage
 
 import ./gait { Move, slowest }
-import ./steering { pace_notch }
 
 // These are semitones above the A below middle C. No two notes of a pentatonic scale clash.
 const scale = [0, 3, 5, 7, 10, 12, 15, 17, 19, 22, 24, 27]
@@ -33,7 +32,7 @@ pub fn chime(move: Move) {
 
 // A faster move is higher. A turn to the right raises it, and one to the left lowers it.
 fn pitch(move: Move) -> F64 {
-  degree = 3 + (move.pace - slowest) / pace_notch + move.turn / 30
+  degree = 3 + (move.pace - slowest) / 24 + move.turn / 40
   220.0 * (F64(scale[degree]) / 12.0).exp2()
 }
 

@@ -3,9 +3,9 @@ import test_tabs { css, open_tab, wait }
 import ./playing { dance, open_page }
 
 test "the notes run from the slowest left turn to the fastest right turn" {
-  expect pitch(Move { pace: 40, turn: -90 }) == 220.0
+  expect pitch(Move { pace: 20, turn: -120 }) == 220.0
   expect pitch(Move { pace: 80, turn: 0 }) == 440.0
-  expect pitch(Move { pace: 140, turn: 90 }).is_near(1046.5, 0.01)
+  expect pitch(Move { pace: 140, turn: 120 }).is_near(1046.5, 0.01)
 }
 
 test "sound stays off after a reload" with test_tabs {
@@ -18,7 +18,7 @@ test "sound stays off after a reload" with test_tabs {
 
 test "a slab can be matched and performed with the sound on" with test_tabs {
   set_time_limit(120s)
-  tab = open_page("/?slab=012c01900000645a645a645a645a")
+  tab = open_page("/?slab=012c019000006478647864786478")
   tab.click("Sound")
   dance(tab, [Move { pace: 100, turn: 0 }; 4])
   wait(4s)
