@@ -31,11 +31,12 @@ A foot *fits* a print if it's the same foot, within 22 cm and 30°. A print that
 
 These are **proved**, for every slab and every walk:
 
+- A foot fits a print just when the sentence above says so (matching.stet).
 - Every slab is a recorded run of the walking model: each print is the model's footfall for its move, and each step begins where the last one ended (run.stet).
 - Every slab can be matched. Making its recorded moves lights every print, with no stray step (`retrace` in attempt.stet).
 - A left foot never claims a right print, nor a right foot a left one (attempt.stet).
 - Each footfall claims at most one print, and only one that it fits. No print is claimed twice.
-- If a footfall fits any dark prints, it claims the nearest of them.
+- If a footfall fits any dark prints, it claims the nearest of them. The one-line formula that ranks their distances is shared by the claim and the code, and is only tested.
 
 These are **only tested**:
 

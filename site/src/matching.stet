@@ -6,7 +6,7 @@ pub const reach = 22
 pub const twist = 30
 
 pub fn squared_distance(a: Print, b: Print) -> Int {
-  claim result >= 0
+  claim result >= 0 and (result == 0) == (a.x == b.x and a.y == b.y)
 
   (a.x - b.x) * (a.x - b.x) + (a.y - b.y) * (a.y - b.y)
 }
@@ -24,6 +24,14 @@ pub fn is_over(foot: Print, fossil: Print) -> Bool {
 }
 
 pub fn fits(foot: Print, fossil: Print) -> Bool {
+  spec across = foot.x - fossil.x
+  spec down = foot.y - fossil.y
+  spec turned = (foot.angle - fossil.angle + 360) % 360
+  claim result
+    == (foot.side == fossil.side
+      and across * across + down * down <= 22 * 22
+      and (turned <= 30 or turned >= 330))
+
   foot.side == fossil.side
     and is_over(foot, fossil)
     and angle_gap(foot.angle, fossil.angle) <= twist
