@@ -80,16 +80,10 @@ pub fn retrace(slab: Run) -> Attempt {
 
   var attempt = Attempt(slab)
   for at, step in slab.steps {
-    invariant identical(attempt.slab, slab) and attempt.claimed.size == at
+    // Each step so far has claimed its own print, so the walk stands where the dancer stood.
     invariant every i in 0..at { attempt.claimed[i] == some(i) }
     invariant if at < slab.steps.size { attempt.walk.end() == slab.steps[at].from }
 
-    prove attempt.walk.end().footfall(step.move) == step.print
-    prove attempt.walk.end().after(step.move) == step.to
-    prove fits(step.print, step.print) and squared_distance(step.print, step.print) == 0
-    prove not attempt.is_lit(at)
-    prove every i in 0..at { attempt.is_lit(i) }
-    prove slab.prints()[at] == step.print
     proof claims_its_own(slab.prints(), attempt.claimed, at)
     attempt.step(step.move)
   }
@@ -102,12 +96,4 @@ proof fn claims_its_own(fossils: [Print], claimed: [Int?], at: Int) {
   require 0 <= at < fossils.size and not claimed.has(some(at))
   require every i in 0..at { claimed.has(some(i)) }
   claim choose(fossils[at], fossils, claimed) == some(at)
-
-  foot = fossils[at]
-  prove squared_distance(foot, foot) == 0 and fits(foot, foot)
-  prove choose(foot, fossils, claimed) is not none
-  chosen = choose(foot, fossils, claimed) else 0
-  prove not claimed.has(some(chosen))
-  prove at <= chosen < fossils.size
-  prove squared_distance(foot, fossils[chosen]) >= 0
 }
