@@ -1,6 +1,6 @@
 import test_tabs { css, wait }
 
-import ./playing { dance, open_page, readings, tally }
+import ./playing { dance, open_page, open_straight_slab, readings, tally }
 
 with test_tabs
 
@@ -65,4 +65,13 @@ test "a slow beat takes longer, and lands in the same place" {
   expect tab.count(css(".lit")) == 0
   wait(700ms)
   expect tab.count(css(".lit")) == 1
+}
+
+test "the print that lights is the one under the foot, even out of order" {
+  tab = open_straight_slab(100)
+  dance(tab, [Move { pace: 70, turn: 0 }, Move { pace: 120, turn: 0 }])
+  expect tab.attribute(css(".scuff"), "transform")
+    == "translate(405.0 376.0) rotate(352.0) scale(1 -1)"
+  expect tab.attribute(css(".lit .hollow"), "transform")
+    == "translate(550.0 424.0) rotate(8.0) scale(1 1)"
 }

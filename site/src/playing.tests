@@ -1,7 +1,9 @@
 // Helpers for playing the page as a person would.
 import test_tabs { BrowserTab, css, open_blank_tab, wait }
 
-import ./gait { Move }
+import ./gait { Move, Pace, Pose }
+import ./link
+import ./run { Run }
 
 pub fn open_page(address: Str = "/") -> BrowserTab {
   tab = open_blank_tab()
@@ -23,4 +25,10 @@ pub fn dance(tab: BrowserTab, moves: [Move]) {
     tab.click("Step")
     wait(1100ms)
   }
+}
+
+// Opens a slab of four straight steps, which go to the right from (300, 400).
+pub fn open_straight_slab(pace: Pace) -> BrowserTab {
+  slab = Run.record(Pose { x: 300, y: 400, heading: 0 }, [Move { pace, turn: 0 }; 4])
+  open_page("/?slab={link.encode(slab)}")
 }

@@ -1,7 +1,7 @@
 import test_tabs { css, wait }
 
 import ./collection { Exhibit }
-import ./playing { dance, open_page, tally }
+import ./playing { dance, open_page, open_straight_slab, tally }
 
 with test_tabs
 
@@ -34,4 +34,21 @@ test "the keys don't disturb a performance, which can be watched or tried again"
   tab.click("Try again")
   wait(2s)
   expect tally(tab) == "0 of 8 prints lit, 0 stray steps" and tab.count(css(".dancer")) == 0
+}
+
+test "the tail swings to both sides during the performance" {
+  tab = open_straight_slab(100)
+  dance(tab, [Move { pace: 100, turn: 0 }; 4])
+  while tab.count(css(".order")) == 0 { wait(100ms) }
+
+  var offsets = List<F64>()
+  while tab.count(css(".order")) < 4 {
+    // The transform begins "translate(X Y)".
+    transform = tab.attribute(css(".tail-fan"), "transform") else panic("no tail")
+    y = (transform.cut(')').0.cut(' ').1 else "").to_float() else panic("no y")
+    offsets.push(y - 400.0)
+    wait(100ms)
+  }
+
+  expect offsets.any(offset => offset < -40.0) and offsets.any(offset => offset > 40.0)
 }

@@ -1,6 +1,6 @@
 import test_tabs { css, open_tab, wait }
 
-import ./playing { dance, open_page }
+import ./playing { dance, open_straight_slab }
 
 test "the notes run from the slowest left turn to the fastest right turn" {
   expect pitch(Move { pace: 20, turn: -120 }) == 220.0
@@ -18,7 +18,7 @@ test "sound stays off after a reload" with test_tabs {
 
 test "a slab can be matched and performed with the sound on" with test_tabs {
   set_time_limit(120s)
-  tab = open_page("/?slab=012c019000006478647864786478")
+  tab = open_straight_slab(100)
   tab.click("Sound")
   dance(tab, [Move { pace: 100, turn: 0 }; 4])
   wait(4s)

@@ -2,7 +2,7 @@ import test_tabs { css, wait }
 
 import ./collection { Exhibit }
 import ./geometry { Point }
-import ./playing { open_page, readings, tally }
+import ./playing { open_page, open_straight_slab, readings, tally }
 
 with test_tabs
 
@@ -52,4 +52,14 @@ test "on a phone the slab stands on end, fits the screen, and follows a finger" 
   tab.finger_up()
   wait(1500ms)
   expect tally(tab) == "1 of 8 prints lit, 0 stray steps"
+}
+
+test "holding the mouse down keeps the animal walking, until it's let go" {
+  tab = open_straight_slab(140)
+  tab.point_at(css(".scene"), 1000.0, 400.0)
+  tab.pointer_down()
+  wait(1300ms)
+  tab.pointer_up()
+  wait(2s)
+  expect tally(tab) == "2 of 4 prints lit, 0 stray steps"
 }
