@@ -1,5 +1,5 @@
 // The museum's slabs, from the plainest to the most tangled.
-import ./gait { Degrees, Move, Pace, Pose, Turn, slab_height, slab_width }
+import ./gait { Degrees, Move, Pace, Pose, Turn, margin, slab_height, slab_width }
 import ./geometry { Point, toward }
 import ./run { Run }
 
@@ -69,7 +69,7 @@ pub fn centered(heading: Degrees, moves: [Move]) -> Run {
   }
 
   start = (Point { x: F64(slab_width), y: F64(slab_height) } - least - most) / 2.0
-  x = start.x.round().to_int_clamped(0, slab_width)
-  y = start.y.round().to_int_clamped(0, slab_height)
+  x = start.x.round().to_int_clamped(margin, slab_width - margin)
+  y = start.y.round().to_int_clamped(margin, slab_height - margin)
   Run.record(Pose { x, y, heading }, moves)
 }

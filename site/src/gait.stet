@@ -9,6 +9,10 @@ pub const slab_height = 780
 // The hips stay this far inside the slab, which keeps even the longest stride on the stone.
 pub const margin = 120
 
+// A link may start the hips outside the margin, but only this near the edge, where both feet still
+// stand on the stone.
+const brink = 70
+
 pub const slowest = 20
 pub const fastest = 140
 pub const tightest = 120
@@ -23,6 +27,8 @@ const toe_out = 8.0
 
 pub type X = Int where 0 <= it <= slab_width
 pub type Y = Int where 0 <= it <= slab_height
+pub type HipX = Int where brink <= it <= slab_width - brink
+pub type HipY = Int where brink <= it <= slab_height - brink
 pub type Degrees = Int where 0 <= it < 360
 
 // How many centimeters the hips travel in a beat.
@@ -44,7 +50,7 @@ pub fn Side.other(self) -> Side {
 pub data Move { pace: Pace, turn: Turn }
 
 // The hips between two steps, and the foot that will step next.
-pub data Pose { x: X, y: Y, heading: Degrees, next_foot: Side = :left }
+pub data Pose { x: HipX, y: HipY, heading: Degrees, next_foot: Side = :left }
 
 // The mark that a foot makes, whether today or long ago.
 pub data Print { side: Side, x: X, y: Y, angle: Degrees }
@@ -73,8 +79,9 @@ pub fn Pose.during(self, move: Move, part: F64) -> Place {
 
 pub fn Pose.after(self, move: Move) -> Pose {
   claim result.next_foot != @next_foot
+  claim 120 <= result.x <= 980 and 120 <= result.y <= 660
 
-  (x, y, heading) = rounded(@during(move, 1.0))
+  (x, y, heading) = rounded(@during(move, 1.0), inset: margin)
   Pose { x, y, heading, next_foot: @next_foot.other() }
 }
 
@@ -103,10 +110,10 @@ fn plant(side: Side, hips: Place, ahead: F64, outward: F64) -> Print {
   Print { side, x, y, angle }
 }
 
-fn rounded(place: Place) -> (X, Y, Degrees) {
+fn rounded(place: Place, inset: Int = 0) -> (X, Y, Degrees) {
   (
-    place.point.x.round().to_int_clamped(0, slab_width),
-    place.point.y.round().to_int_clamped(0, slab_height),
+    place.point.x.round().to_int_clamped(inset, slab_width - inset),
+    place.point.y.round().to_int_clamped(inset, slab_height - inset),
     place.angle.round().to_int_clamped().floor_mod(360),
   )
 }

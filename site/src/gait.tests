@@ -1,5 +1,8 @@
 const facing_east = Pose { x: 500, y: 400, heading: 0 }
 
+// stone.tests checks that the stone's ragged edge is drawn outside these bounds.
+fn is_on_stone(foot: Print) -> Bool { 45 <= foot.x <= 1055 and 45 <= foot.y <= 735 }
+
 test "a straight step puts the foot ahead of the hips, on its own side, with the toes out" {
   move = Move { pace: 100, turn: 0 }
   expect facing_east.footfall(move) == Print { side: :left, x: 650, y: 376, angle: 352 }
@@ -32,7 +35,21 @@ test "only the outer foot crosses, and only in a tight turn" (move: Move) {
 
 test "the hips stop at the margin, and the feet stay on the stone" (pose: Pose, move: Move) {
   hips = pose.after(move)
-  foot = pose.footfall(move)
   expect 120 <= hips.x <= 980 and 120 <= hips.y <= 660
-  expect 45 <= foot.x <= 1055 and 45 <= foot.y <= 735
+  expect is_on_stone(pose.footfall(move))
+  expect Side.all.all(side => is_on_stone(pose.standing_foot(side)))
+}
+
+test "in the farthest corners, the feet stay on the stone whichever way the animal faces" {
+  x = each(brink, slab_width - brink)
+  y = each(brink, slab_height - brink)
+  for heading in 0..360 {
+    for side in Side.all {
+      pose = Pose { x, y, heading, next_foot: side }
+      expect is_on_stone(pose.standing_foot(side))
+      for turn in -120..=120 by 10 {
+        expect is_on_stone(pose.footfall(Move { pace: fastest, turn }))
+      }
+    }
+  }
 }

@@ -59,6 +59,6 @@ test "a slab that's dug up has an address of its own, and can be matched" {
 }
 
 test "a damaged link says so, and shows the first slab" {
-  tab = open_page("/?slab=012c01")
+  tab = open_page(each("/?slab=012c01", "/?slab=0000000000e18c788c788c788c78"))
   expect tab.has_text(role(:alert), "That link is damaged") and tab.is_visible("The Morning Stroll")
 }

@@ -2,7 +2,7 @@
 // link says, its slab is recorded afresh by the walking model, and can be matched.
 import codec
 
-import ./gait { Degrees, Move, Pace, Pose, Turn, X, Y, tightest }
+import ./gait { Degrees, HipX, HipY, Move, Pace, Pose, Turn, tightest }
 import ./run { Run }
 
 pub const fewest_steps = 4
@@ -21,8 +21,8 @@ pub fn encode(slab: Run) -> Text {
 pub fn decode(code: Str) -> Run? {
   bytes = try codec.from_hex(code)
   start = Pose {
-    x: try X.of(try bytes.be16(0)),
-    y: try Y.of(try bytes.be16(2)),
+    x: try HipX.of(try bytes.be16(0)),
+    y: try HipY.of(try bytes.be16(2)),
     heading: try Degrees.of(try bytes.be16(4)),
   }
 

@@ -1,4 +1,4 @@
-test "a link gives back its slab" (x: X, y: Y, heading: Degrees, moves: List<Move>) {
+test "a link gives back its slab" (x: HipX, y: HipY, heading: Degrees, moves: List<Move>) {
   slab = Run.record(Pose { x, y, heading }, moves)
   expect decode(encode(slab)) == (if 4 <= moves.size <= 40 { some(slab) } else { none })
 }
@@ -14,4 +14,19 @@ test "a damaged link gives no slab" {
   expect decode("ffff0190005a" + steps) is none
   expect decode(start + steps + each("64", "ff78", "64ff")) is none
   expect decode(start + steps.repeat(10) + "6478") is none
+}
+
+test "a link that would stand the animal off the stone gives no slab" {
+  expect decode("0000000000e18c788c788c788c78") is none
+
+  // These start at (70, 70) and (1030, 710), and the rest are a centimeter farther out.
+  heading_and_steps = "00e1" + "8c78".repeat(4)
+  expect decode(each("00460046", "040602c6") + heading_and_steps) is not none
+  expect decode(each("00450046", "00460045", "040702c6", "040602c7") + heading_and_steps) is none
+}
+
+// The quarry once dug up slabs such as this one, and people may have sent them to each other.
+test "a link that starts outside the margin, but on the stone, keeps its start" {
+  slab = decode("01320051000f8c8778698c8778a528d2" + "8c6978878c69784b281e".repeat(3))
+  expect slab?.start == Pose { x: 306, y: 81, heading: 15 }
 }
