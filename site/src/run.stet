@@ -16,22 +16,79 @@ pub type Run { pub readonly start: Pose, pub readonly steps: List<Step> }
     @steps[i].from == (if i == 0 { @start } else { @steps[i - 1].to })
   }
 
-pub fn Run.new(start: Pose) -> Run { Run { start, steps: [] } }
+pub fn Run.new(start: Pose) -> Run {
+  claim result.start == start and result.steps.is_empty()
+
+  Run { start, steps: [] }
+}
 
 pub fn Run.record(start: Pose, moves: [Move]) -> Run {
+  claim result.start == start and result.steps.size == moves.size
+  claim every i in 0..moves.size { result.steps[i].move == moves[i] }
+
   var run = Run(start)
   for move in moves { run.step(move) }
   run
 }
 
-pub fn Run.is_empty(self) -> Bool { @steps.is_empty() }
-pub fn Run.end(self) -> Pose { @steps.last()?.to else @start }
-pub fn Run.moves(self) -> List<Move> { @steps.map(step => step.move) }
-pub fn Run.prints(self) -> List<Print> { @steps.map(step => step.print) }
+pub fn Run.is_empty(self) -> Bool {
+  claim result == (@steps.size == 0)
+
+  @steps.is_empty()
+}
+
+pub fn Run.end(self) -> Pose {
+  claim result == if @steps.size == 0 { @start } else { @steps[@steps.size - 1].to }
+
+  @steps.last()?.to else @start
+}
+
+pub fn Run.moves(self) -> List<Move> {
+  claim result.size == @steps.size and every i in 0..@steps.size { result[i] == @steps[i].move }
+
+  @steps.map(step => step.move)
+}
+
+pub fn Run.prints(self) -> List<Print> {
+  claim result.size == @steps.size and every i in 0..@steps.size { result[i] == @steps[i].print }
+
+  @steps.map(step => step.print)
+}
 
 pub fn Run.step(edit self, move: Move) {
+  spec before = old @steps
+  claim @start == old @start and @steps.size == before.size + 1
+  claim @steps[..before.size] == before and @steps[before.size].move == move
+
   from = @end()
   @steps.push(Step { from, move, print: from.footfall(move), to: from.after(move) })
 }
 
-pub fn Run.step_back(edit self) { _ = @steps.pop() }
+pub fn Run.step_back(edit self) {
+  spec before = old @steps
+  claim @start == old @start and @steps == before[..max(before.size - 1, 0)]
+
+  _ = @steps.pop()
+}
+
+// Whatever the moves, the same foot never comes down twice in a row.
+pub proof fn feet_take_turns(run: Run) {
+  claim every i in 1..run.steps.size { run.steps[i].print.side != run.steps[i - 1].print.side }
+}
+
+// The start and the moves settle a whole run, so they're all that a link has to hold.
+pub proof fn moves_settle_a_run(a: Run, b: Run) {
+  require a.start == b.start and a.steps.size == b.steps.size
+  require every i in 0..a.steps.size { a.steps[i].move == b.steps[i].move }
+  claim a == b
+
+  prove every i in 0..a.steps.size { a.steps[i] == b.steps[i] } by { step_is_settled(a, b, i) }
+}
+
+proof fn step_is_settled(a: Run, b: Run, at: Int) {
+  require a.start == b.start and 0 <= at < a.steps.size and at < b.steps.size
+  require every i in 0..=at { a.steps[i].move == b.steps[i].move }
+  claim a.steps[at] == b.steps[at]
+
+  if at > 0 { step_is_settled(a, b, at - 1) }
+}
