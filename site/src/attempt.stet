@@ -1,6 +1,6 @@
 // A walk across a fossil slab, and the prints that it has lit.
 import ./gait { Move, Print }
-import ./matching { choose, fits, squared_distance }
+import ./matching { choose, fits, separation }
 import ./run { Run }
 
 pub type Attempt {
@@ -29,6 +29,25 @@ pub type Attempt {
       @claimed[later] is none or @claimed[earlier] != @claimed[later]
     }
   }
+  // No footfall of the walk passed over a nearer print, however the walk came about.
+  claim every i in 0..@claimed.size {
+    is_nearest(@slab, @walk.steps[i].print, @claimed[..i], @claimed[i])
+  }
+
+// Of the prints that fit the foot and weren't `lit` already, none beats `choice`. A tie goes to the
+// earlier, and any print beats none.
+spec fn is_nearest(slab: Run, foot: Print, lit: [Int?], choice: Int?) -> Bool {
+  every other in 0..slab.steps.size {
+    if fits(foot, slab.steps[other].print) and not lit.has(some(other)) {
+      choice is some(chosen)
+        and 0 <= chosen < slab.steps.size
+        and (separation(foot, slab.steps[chosen].print) < separation(foot, slab.steps[other].print)
+          or (separation(foot, slab.steps[chosen].print)
+              == separation(foot, slab.steps[other].print)
+            and chosen <= other))
+    }
+  }
+}
 
 pub fn Attempt.new(take slab: Run) -> Attempt {
   Attempt { walk: Run(slab.start), slab, claimed: [] }
@@ -58,8 +77,7 @@ pub fn Attempt.step(edit self, move: Move) {
   claim every i in 0..@slab.steps.size {
     if fits(foot, @slab.steps[i].print) and not (old self).is_lit(i) {
       @claimed[old @claimed.size] is some(chosen)
-        and squared_distance(foot, @slab.steps[chosen].print)
-          <= squared_distance(foot, @slab.steps[i].print)
+        and separation(foot, @slab.steps[chosen].print) <= separation(foot, @slab.steps[i].print)
     }
   }
 

@@ -5,7 +5,15 @@ import ./gait { Degrees, Print }
 pub const reach = 22
 pub const twist = 30
 
+// The claims measure with this, and never with `squared_distance`, so one slip can't change both.
+pub spec fn separation(a: Print, b: Print) -> Int {
+  across = b.x - a.x
+  down = b.y - a.y
+  across * across + down * down
+}
+
 pub fn squared_distance(a: Print, b: Print) -> Int {
+  claim result == separation(a, b)
   claim result >= 0 and (result == 0) == (a.x == b.x and a.y == b.y)
 
   (a.x - b.x) * (a.x - b.x) + (a.y - b.y) * (a.y - b.y)
@@ -48,9 +56,8 @@ pub fn choose(foot: Print, fossils: [Print], claimed: [Int?]) -> Int? {
   claim if result is some(chosen) {
     every i in 0..fossils.size {
       if fits(foot, fossils[i]) and not claimed.has(some(i)) {
-        squared_distance(foot, fossils[chosen]) < squared_distance(foot, fossils[i])
-          or (squared_distance(foot, fossils[chosen]) == squared_distance(foot, fossils[i])
-            and chosen <= i)
+        separation(foot, fossils[chosen]) < separation(foot, fossils[i])
+          or (separation(foot, fossils[chosen]) == separation(foot, fossils[i]) and chosen <= i)
       }
     }
   }
