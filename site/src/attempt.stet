@@ -10,6 +10,8 @@ pub type Attempt {
   // For each step of the walk, the position of the slab's print that it claimed, if any.
   pub readonly claimed: List<Int?>,
 }
+  // The animal starts where the dancer did.
+  claim @walk.start == @slab.start
   // Each footfall claims at most one print.
   claim @claimed.size == @walk.steps.size
   claim every i in 0..@claimed.size {
@@ -50,12 +52,38 @@ spec fn is_nearest(slab: Run, foot: Print, lit: [Int?], choice: Int?) -> Bool {
 }
 
 pub fn Attempt.new(take slab: Run) -> Attempt {
+  claim result.slab == old slab and result.claimed.is_empty()
+
   Attempt { walk: Run(slab.start), slab, claimed: [] }
 }
 
-pub fn Attempt.is_lit(self, fossil: Int) -> Bool { @claimed.has(some(fossil)) }
-pub fn Attempt.lit_count(self) -> Int { @claimed.count(fossil => fossil is not none) }
-pub fn Attempt.stray_count(self) -> Int { @claimed.count(fossil => fossil is none) }
+// Whether this is how `later` stood, after some or all of its steps.
+pub spec fn Attempt.leads_to(self, later: Attempt) -> Bool {
+  @slab == later.slab and @claimed.size <= later.claimed.size and every i in 0..@claimed.size {
+    @walk.steps[i] == later.walk.steps[i] and @claimed[i] == later.claimed[i]
+  }
+}
+
+pub fn Attempt.is_lit(self, fossil: Int) -> Bool {
+  claim result == any i in 0..@claimed.size { @claimed[i] == some(fossil) }
+
+  @claimed.has(some(fossil))
+}
+
+pub fn Attempt.lit_count(self) -> Int {
+  claim result == range_list(0, @slab.steps.size).count(fossil => @is_lit(fossil))
+  claim result <= @slab.steps.size and (result == @slab.steps.size) == @is_matched()
+
+  proof each_lights_one(@claimed, @slab.steps.size)
+  @claimed.count(fossil => fossil is not none)
+}
+
+pub fn Attempt.stray_count(self) -> Int {
+  claim result == @walk.steps.size - @lit_count()
+  claim (result == 0) == every i in 0..@claimed.size { @claimed[i] is not none }
+
+  @claimed.count(fossil => fossil is none)
+}
 
 pub fn Attempt.is_matched(self) -> Bool {
   claim result == every fossil in 0..@slab.steps.size { @is_lit(fossil) }
@@ -72,6 +100,7 @@ pub fn Attempt.step(edit self, move: Move) {
   claim identical(@slab, old @slab)
   claim @claimed.size == old @claimed.size + 1 and @claimed[..old @claimed.size] == old @claimed
   claim @walk.steps[old @claimed.size].print == foot
+  claim (old self).leads_to(self) and @walk.steps[old @claimed.size].move == move
 
   // If any dark print fits, one is claimed, and none that fits is nearer.
   claim every i in 0..@slab.steps.size {
@@ -86,8 +115,20 @@ pub fn Attempt.step(edit self, move: Move) {
 }
 
 pub fn Attempt.step_back(edit self) {
+  claim @leads_to(old self) and @claimed.size == max(old @claimed.size - 1, 0)
+
   _ = @claimed.pop()
   @walk.step_back()
+}
+
+// Stepping back leaves no trace of the step, whether it lit a print or strayed.
+pub fn stepping_back_undoes_a_step(attempt: Attempt, move: Move) -> Bool {
+  claim result
+
+  var undone = copy attempt
+  undone.step(move)
+  undone.step_back()
+  undone == attempt
 }
 
 // Every slab can be matched, without a stray step, by making the moves that it recorded.
@@ -114,4 +155,36 @@ proof fn claims_its_own(fossils: [Print], claimed: [Int?], at: Int) {
   require 0 <= at < fossils.size and not claimed.has(some(at))
   require every i in 0..at { claimed.has(some(i)) }
   claim choose(fossils[at], fossils, claimed) == some(at)
+}
+
+// No print is claimed twice, so counting the footfalls that claimed one counts the prints.
+proof fn each_lights_one(claimed: [Int?], total: Size) {
+  require every i in 0..claimed.size {
+    if claimed[i] is some(fossil) {
+      0 <= fossil < total and every earlier in 0..i { claimed[earlier] != claimed[i] }
+    }
+  }
+
+  claim claimed.count(fossil => fossil is not none)
+    == range_list(0, total).count(fossil => claimed.has(some(fossil)))
+
+  if claimed.size > 0 {
+    rest = claimed[..claimed.size - 1]
+    each_lights_one(rest, total)
+    prove claimed == rest + [claimed[claimed.size - 1]]
+    if claimed[claimed.size - 1] is some(last) {
+      count_differs_at(
+        range_list(0, total),
+        last,
+        fossil => claimed.has(some(fossil)),
+        fossil => rest.has(some(fossil)),
+      )
+    } else {
+      count_same(
+        range_list(0, total),
+        fossil => claimed.has(some(fossil)),
+        fossil => rest.has(some(fossil)),
+      )
+    }
+  }
 }
