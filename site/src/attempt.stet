@@ -188,3 +188,38 @@ proof fn each_lights_one(claimed: [Int?], total: Size) {
     }
   }
 }
+
+// A walk that makes the plan's next move lands the same foot, and lights the same print.
+pub proof fn keeps_to_the_plan(before: Attempt, after: Attempt, plan: Attempt) {
+  spec at = before.claimed.size
+
+  require before.leads_to(after) and after.claimed.size == at + 1
+  require before.leads_to(plan) and plan.claimed.size > at
+  require after.walk.steps[at].move == plan.walk.steps[at].move
+
+  claim after.leads_to(plan)
+
+  prove after.walk.steps[at] == plan.walk.steps[at]
+  prove after.claimed[..at] == plan.claimed[..at]
+  prove if after.claimed[at] is some(fossil) { not after.claimed[..at].has(some(fossil)) }
+  prove if plan.claimed[at] is some(fossil) { not plan.claimed[..at].has(some(fossil)) }
+  prove after.claimed[at] == plan.claimed[at]
+}
+
+// Once a slab is matched, there's nothing left for a later step to light.
+pub proof fn later_steps_stray(earlier: Attempt, later: Attempt) {
+  require earlier.leads_to(later)
+  claim if earlier.is_matched() { later.is_matched() }
+  claim if earlier.is_matched() and earlier.claimed.size < later.claimed.size {
+    later.claimed[later.claimed.size - 1] is none
+  }
+
+  prove every fossil in 0..later.slab.steps.size {
+    if earlier.is_lit(fossil) { later.is_lit(fossil) }
+  }
+
+  prove if later.claimed.last() is some(some(fossil))
+      and earlier.claimed.size < later.claimed.size {
+    not earlier.is_lit(fossil)
+  }
+}

@@ -1,6 +1,6 @@
 // An attempt as it unfolds in time. A step is settled when it begins, so that the player can aim
 // the next one while the foot is in the air, but its print only lights when the foot lands.
-import ./attempt { Attempt }
+import ./attempt { Attempt, keeps_to_the_plan, later_steps_stray }
 import ./gait { Move }
 import ./link { most_steps }
 import ./run { Run }
@@ -18,17 +18,40 @@ pub type Rehearsal {
   part_of_step: F64 = 0.0,
   has_stopped: Bool = false,
 }
+  // What lands is what was planned: the same footfalls, which light the same prints.
+  claim @landed.leads_to(@planned) and @planned.claimed.size <= @landed.claimed.size + 2
+  // Nothing is planned beyond the step that lights the last print, or beyond a link's 40 steps.
+  claim if @planned.slab.is_empty() {
+    @planned.claimed.size <= 40
+  } else if @planned.is_matched() {
+    @planned.claimed.last() is some(some(_))
+  }
+  // An animal that stands still in the middle of a walk has stopped, however it came to be there.
+  claim if @landed.claimed.size == @planned.claimed.size {
+    @part_of_step == 0.0 and (@has_stopped or @landed.claimed.is_empty() or @landed.is_matched())
+  }
 
 pub fn Rehearsal.new(slab: Run) -> Rehearsal {
+  claim result.planned.slab == slab and result.planned.claimed.is_empty() and not result.has_stopped
+
   Rehearsal { planned: Attempt(slab), landed: Attempt(slab) }
 }
 
 pub fn Rehearsal.beat(self) -> F64 { F64(@landed.claimed.size) + @part_of_step }
-pub fn Rehearsal.is_moving(self) -> Bool { @steps_ahead() > 0 }
+
+pub fn Rehearsal.is_moving(self) -> Bool {
+  claim result == (@landed.claimed.size < @planned.claimed.size)
+
+  @steps_ahead() > 0
+}
+
 fn Rehearsal.steps_ahead(self) -> Int { @planned.claimed.size - @landed.claimed.size }
 
 // A walk ends at the last print. Mud has none to match, so there it ends when a link would be full.
 pub fn Rehearsal.can_go_on(self) -> Bool {
+  spec total = @planned.slab.steps.size
+  claim result == if total == 0 { @planned.claimed.size < 40 } else { @planned.lit_count() < total }
+
   if @planned.slab.is_empty() {
     @planned.claimed.size < most_steps
   } else {
@@ -38,31 +61,62 @@ pub fn Rehearsal.can_go_on(self) -> Bool {
 
 // One step can wait behind the one that's under way. Any more are dropped.
 pub fn Rehearsal.ask(edit self, move: Move) {
+  spec asked = old @planned.claimed.size
+  claim identical(self, Rehearsal { ..old self, planned: @planned })
+  claim (old @planned).leads_to(@planned)
+  claim if asked <= @landed.claimed.size + 1 and (old self).can_go_on() {
+    @planned.claimed.size == asked + 1 and @planned.walk.steps[asked].move == move
+  } else {
+    @planned.claimed.size == asked
+  }
+
   if @steps_ahead() < 2 and @can_go_on() { @planned.step(move) }
 }
 
 // Lets part of a beat go by, and returns whether a foot landed. `onward` is the move to make
 // whenever no other is waiting.
 pub fn Rehearsal.advance(edit self, beats: F64, onward: Move?) -> Bool {
-  @carry_on(onward)
+  spec is_walking = (old self).is_moving() or (onward is not none and (old self).can_go_on())
+  claim result == (is_walking and not (old @part_of_step + beats < 1.0))
+  claim @landed.claimed.size == old @landed.claimed.size + Int(result)
+
+  // No step that was asked for is lost, and the animal makes up none of its own.
+  claim (old @planned).leads_to(@planned)
+  claim every i in old @planned.claimed.size..@planned.claimed.size {
+    some(@planned.walk.steps[i].move) == onward
+  }
+
+  // It goes on while it's urged to. A stop is a foot that lands with no step to follow it.
+  claim if onward is not none and @can_go_on() { @is_moving() }
+  claim @has_stopped
+    == (old @has_stopped or (result and not @is_moving() and not @landed.is_matched()))
+
+  if not @is_moving() and onward is some(move) { @ask(move) }
   if not @is_moving() { return false }
   @part_of_step += beats
   if @part_of_step < 1.0 { return false }
 
+  if @steps_ahead() == 1 and onward is some(move) { @ask(move) }
+  is_halting = @steps_ahead() == 1
+  spec before = @landed
   @landed.step(@planned.walk.steps[@landed.claimed.size].move)
-  @carry_on(onward)
-  @part_of_step = if @is_moving() { @part_of_step.floor_mod(1.0) } else { 0.0 }
-  if not @is_moving() and not @landed.is_matched() { @has_stopped = true }
+  proof keeps_to_the_plan(before, @landed, @planned)
+  @part_of_step = if is_halting { 0.0 } else { @part_of_step.floor_mod(1.0) }
+  if is_halting and not @landed.is_matched() { @has_stopped = true }
   true
-}
-
-fn Rehearsal.carry_on(edit self, onward: Move?) {
-  if not @is_moving() and onward is some(move) { @ask(move) }
 }
 
 // Calls off the steps that haven't landed, or else takes back the last one that has.
 pub fn Rehearsal.step_back(edit self) {
+  spec done = old @landed.claimed.size
+  claim @landed.leads_to(old @landed) and not @is_moving()
+  claim @landed.claimed.size == if (old self).is_moving() { done } else { max(done - 1, 0) }
+
+  // Only going all the way back to the start makes up for a stop.
+  claim @has_stopped == (@landed.claimed.size > 0)
+
   if not @is_moving() { @landed.step_back() }
+  proof later_steps_stray(@landed, @planned)
   @planned = @landed
   @part_of_step = 0.0
   @has_stopped = not @landed.claimed.is_empty()
@@ -70,7 +124,21 @@ pub fn Rehearsal.step_back(edit self) {
 
 pub fn Rehearsal.award(self) -> Award? {
   claim (result is not none) == (@landed.is_matched() and not @landed.slab.is_empty())
+  claim if result is some(award) {
+    award.stars
+      == if @landed.walk.steps.size > @landed.slab.steps.size {
+        1
+      } else if @has_stopped {
+        2
+      } else {
+        3
+      }
+  }
 
+  // The performance never cuts a step short.
+  claim if result is not none { not @is_moving() }
+
+  proof later_steps_stray(@landed, @planned)
   if @landed.slab.is_empty() or not @landed.is_matched() { return none }
   if @landed.stray_count() > 0 { return Award.matched }
   if @has_stopped { Award.sure_footed } else { Award.unbroken }
