@@ -1,7 +1,7 @@
 // A walk across a fossil slab, and the prints that it has lit.
 import ./gait { Move, Print }
 import ./matching { choose, fits, separation }
-import ./run { Run }
+import ./run { Run, step_is_settled }
 
 pub type Attempt {
   pub readonly slab: Run,
@@ -62,6 +62,12 @@ pub spec fn Attempt.leads_to(self, later: Attempt) -> Bool {
   @slab == later.slab and @claimed.size <= later.claimed.size and every i in 0..@claimed.size {
     @walk.steps[i] == later.walk.steps[i] and @claimed[i] == later.claimed[i]
   }
+}
+
+// Whether every move so far is the one that the slab recorded.
+pub spec fn Attempt.is_faithful(self) -> Bool {
+  @claimed.size <= @slab.steps.size
+    and every i in 0..@claimed.size { @walk.steps[i].move == @slab.steps[i].move }
 }
 
 pub fn Attempt.is_lit(self, fossil: Int) -> Bool {
@@ -221,5 +227,34 @@ pub proof fn later_steps_stray(earlier: Attempt, later: Attempt) {
   prove if later.claimed.last() is some(some(fossil))
       and earlier.claimed.size < later.claimed.size {
     not earlier.is_lit(fossil)
+  }
+}
+
+// However it came about, a faithful walk has lit the slab's prints in order, and no others.
+pub proof fn faithful_steps_light_their_own(attempt: Attempt) {
+  require attempt.is_faithful()
+  claim every i in 0..attempt.claimed.size { attempt.claimed[i] == some(i) }
+  claim attempt.is_matched() == (attempt.claimed.size == attempt.slab.steps.size)
+
+  lit_in_order(attempt, attempt.claimed.size)
+  prove not attempt.is_lit(attempt.claimed.size)
+  prove every i in 0..attempt.claimed.size { attempt.is_lit(i) }
+}
+
+proof fn lit_in_order(attempt: Attempt, count: Int) {
+  require attempt.is_faithful() and 0 <= count <= attempt.claimed.size
+  claim every i in 0..count { attempt.claimed[i] == some(i) }
+
+  if count > 0 {
+    at = count - 1
+    lit_in_order(attempt, at)
+    step_is_settled(attempt.walk, attempt.slab, at)
+    prove not attempt.claimed[..at].has(some(at))
+    prove fits(attempt.walk.steps[at].print, attempt.slab.steps[at].print)
+    prove separation(attempt.walk.steps[at].print, attempt.slab.steps[at].print) == 0
+    prove attempt.claimed[at] is some(chosen) and chosen <= at
+    prove if attempt.claimed[at] is some(chosen) and chosen < at {
+      attempt.claimed[chosen] == some(chosen)
+    }
   }
 }

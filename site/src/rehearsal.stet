@@ -1,6 +1,6 @@
 // An attempt as it unfolds in time. A step is settled when it begins, so that the player can aim
 // the next one while the foot is in the air, but its print only lights when the foot lands.
-import ./attempt { Attempt, keeps_to_the_plan, later_steps_stray }
+import ./attempt { Attempt, faithful_steps_light_their_own, keeps_to_the_plan, later_steps_stray }
 import ./gait { Move }
 import ./link { most_steps }
 import ./run { Run }
@@ -79,6 +79,7 @@ pub fn Rehearsal.advance(edit self, beats: F64, onward: Move?) -> Bool {
   spec is_walking = (old self).is_moving() or (onward is not none and (old self).can_go_on())
   claim result == (is_walking and not (old @part_of_step + beats < 1.0))
   claim @landed.claimed.size == old @landed.claimed.size + Int(result)
+  claim if result { not (@part_of_step < 0.0) }
 
   // No step that was asked for is lost, and the animal makes up none of its own.
   claim (old @planned).leads_to(@planned)
@@ -101,7 +102,7 @@ pub fn Rehearsal.advance(edit self, beats: F64, onward: Move?) -> Bool {
   spec before = @landed
   @landed.step(@planned.walk.steps[@landed.claimed.size].move)
   proof keeps_to_the_plan(before, @landed, @planned)
-  @part_of_step = if is_halting { 0.0 } else { @part_of_step.floor_mod(1.0) }
+  @part_of_step = if is_halting { 0.0 } else { @part_of_step - @part_of_step.floor() }
   if is_halting and not @landed.is_matched() { @has_stopped = true }
   true
 }
@@ -142,4 +143,51 @@ pub fn Rehearsal.award(self) -> Award? {
   if @landed.slab.is_empty() or not @landed.is_matched() { return none }
   if @landed.stray_count() > 0 { return Award.matched }
   if @has_stopped { Award.sure_footed } else { Award.unbroken }
+}
+
+// A player who keeps to the recorded moves is never turned away, and gets at least two stars. That
+// holds however the frames fall, and whatever else was tried and taken back.
+pub proof fn recorded_moves_match(rehearsal: Rehearsal) {
+  spec total = rehearsal.planned.slab.steps.size
+
+  require total > 0 and rehearsal.planned.is_faithful()
+
+  claim rehearsal.can_go_on() == (rehearsal.planned.claimed.size < total)
+  claim if rehearsal.landed.claimed.size == total {
+    rehearsal.award() is some(award) and award.stars >= 2
+  }
+
+  faithful_steps_light_their_own(rehearsal.planned)
+  faithful_steps_light_their_own(rehearsal.landed)
+}
+
+// Every slab can be played for three stars, by asking for each move before the last one lands.
+pub fn play_through(slab: Run) -> Rehearsal {
+  require not slab.is_empty()
+  claim result.landed.slab == slab and result.award() == some(Award.unbroken)
+
+  var rehearsal = Rehearsal(slab)
+  proof recorded_moves_match(rehearsal)
+  rehearsal.ask(slab.steps[0].move)
+  for at in 0..slab.steps.size {
+    invariant rehearsal.planned.slab == slab and rehearsal.planned.is_faithful()
+    invariant rehearsal.landed.claimed.size == at and not rehearsal.has_stopped
+    invariant not (rehearsal.part_of_step < 0.0)
+    invariant rehearsal.planned.claimed.size == min(at + 1, slab.steps.size)
+
+    proof recorded_moves_match(rehearsal)
+    if at + 1 < slab.steps.size { rehearsal.ask(slab.steps[at + 1].move) }
+    prove rehearsal.planned.claimed.size == min(at + 2, slab.steps.size)
+    prove rehearsal.planned.is_faithful()
+    prove rehearsal.is_moving()
+    prove not (rehearsal.part_of_step + 1.0 < 1.0)
+    _ = rehearsal.advance(1.0, none)
+    prove rehearsal.landed.claimed.size == at + 1
+    prove rehearsal.planned.claimed.size == min(at + 2, slab.steps.size)
+    prove rehearsal.planned.is_faithful()
+    proof faithful_steps_light_their_own(rehearsal.landed)
+  }
+
+  proof recorded_moves_match(rehearsal)
+  rehearsal
 }

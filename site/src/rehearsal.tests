@@ -1,3 +1,4 @@
+import ./collection { Exhibit }
 import ./gait { Pose }
 
 const ahead = Move { pace: 100, turn: 0 }
@@ -41,6 +42,28 @@ test "a stop costs one star, and a stray step two" {
   expect dizzy.award() is none
   walk(edit dizzy, slab.moves())
   expect dizzy.award() == Award.matched
+}
+
+test "stepping back is a stop, unless it goes all the way to the start" {
+  var rehearsal = Rehearsal(slab)
+  for _ in 0..2 { _ = rehearsal.advance(1.0, ahead) }
+
+  // The first of these calls off the third step, and each of the others takes one back.
+  times = each(1, 2, 3)
+  for _ in 0..times { rehearsal.step_back() }
+  expect rehearsal.landed.lit_count() == 3 - times
+  for _ in 0..3 { _ = rehearsal.advance(1.0, ahead) }
+  expect rehearsal.award() == if times == 3 { Award.unbroken } else { Award.sure_footed }
+}
+
+test "every exhibit can be played for three stars" {
+  expect play_through(each(Exhibit.all).slab()).award() == Award.unbroken
+}
+
+test "so can a slab whose prints are heaped in a corner" {
+  heap = Run.record(Pose { x: 120, y: 120, heading: 225 }, [Move { pace: 140, turn: 0 }; 40])
+  expect heap.prints()[..2] == heap.prints()[38..]
+  expect play_through(heap).award() == Award.unbroken
 }
 
 type Happening = ask(Move) | wait(u8) | walk_on(u8) | step_back

@@ -85,7 +85,7 @@ pub proof fn moves_settle_a_run(a: Run, b: Run) {
   prove every i in 0..a.steps.size { a.steps[i] == b.steps[i] } by { step_is_settled(a, b, i) }
 }
 
-proof fn step_is_settled(a: Run, b: Run, at: Int) {
+pub proof fn step_is_settled(a: Run, b: Run, at: Int) {
   require a.start == b.start and 0 <= at < a.steps.size and at < b.steps.size
   require every i in 0..=at { a.steps[i].move == b.steps[i].move }
   claim a.steps[at] == b.steps[at]
