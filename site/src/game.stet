@@ -39,6 +39,9 @@ var is_urged = false
 
 pub live aim = if @lure is some(lure) { chase(@rehearsal.planned.walk.end(), lure) } else { @reins }
 
+// There's a performance just when the slab has been matched, and it's of that slab.
+tested claim @show?.slab == @rehearsal.award().map(_ => @rehearsal.landed.slab)
+
 pub fn set_tempo(chosen: Tempo) { @tempo = chosen }
 pub fn lead_to(point: Point) { @lure = point }
 
@@ -74,7 +77,10 @@ pub fn start_over() {
   @show = none
 }
 
-pub fn perform() { @show = Performance(@rehearsal.landed.slab) }
+pub fn perform() {
+  attempt = @rehearsal.landed
+  if attempt.is_matched() { @show = Performance(attempt) }
+}
 
 task follow_address {
   restart on @venue

@@ -1,6 +1,7 @@
 // The recovered dance, which the animal performs once its slab is matched.
 import math { pi }
 
+import ./attempt { Attempt }
 import ./geometry { Point }
 import ./posture { Poise, Posture, hips_at }
 import ./run { Run }
@@ -22,7 +23,13 @@ pub type Performance {
   marks: List<Mark> = [],
 }
 
-pub fn Performance.new(take slab: Run) -> Performance { Performance { slab } }
+// It's the dance that made the slab, whatever walk lit the prints, and nobody sees it any sooner.
+pub fn Performance.new(attempt: Attempt) -> Performance {
+  proved require attempt.is_matched()
+  claim result.slab == attempt.slab and result.steps_done() == 0
+
+  Performance { slab: attempt.slab }
+}
 
 pub fn Performance.steps_done(self) -> Int { @beat.floor().to_int_clamped(0, @slab.steps.size) }
 pub fn Performance.is_over(self) -> Bool { @steps_done() == @slab.steps.size }
@@ -38,6 +45,8 @@ pub fn Performance.figure(self) -> List<Point> {
 
 // Returns whether a foot landed.
 pub fn Performance.advance(edit self, seconds: F64) -> Bool {
+  claim @slab == old @slab
+
   done_before = @steps_done()
   beats = seconds / seconds_a_beat
   @beat += beats

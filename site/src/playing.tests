@@ -18,6 +18,9 @@ pub fn open_page(address: Str = "/") -> BrowserTab {
 pub fn tally(tab: BrowserTab) -> Text { tab.texts(css(".tally p")).join(", ") }
 pub fn readings(tab: BrowserTab) -> Text { tab.texts(css(".reading")).join(", ") }
 
+// Four steps in a small square, which light nothing and end where they began.
+pub const twirl = [Move { pace: 40, turn: 90 }; 4]
+
 pub fn dance(tab: BrowserTab, moves: [Move]) {
   for move in moves {
     tab.type("Pace", "{move.pace}")

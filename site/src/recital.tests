@@ -1,7 +1,8 @@
-import test_tabs { css, wait }
+import test_tabs { css, role, wait }
 
 import ./collection { Exhibit }
-import ./playing { dance, open_page, open_straight_slab, tally }
+import ./gait { Pace }
+import ./playing { dance, open_page, open_straight_slab, tally, twirl }
 
 with test_tabs
 
@@ -20,6 +21,27 @@ test "matching the slab starts the performance, which goes through every print i
   expect tab.count(css(".lit")) == 8
   expect tab.attribute(css(".score li:nth-child(4) svg"), "aria-label") == "80 cm, 30° right"
   expect tab.attribute(css(".score li:nth-child(8) svg"), "aria-label") == "80 cm, 15° left"
+}
+
+test "the performance is the recorded dance, without the player's strays or errors" {
+  tab = open_straight_slab(100)
+  dance(tab, twirl)
+  dance(tab, [104, 96, 103, 97].map(pace => Move { pace: Pace(pace), turn: 0 }))
+  expect tab.texts(css(".earned strong")) == ["Matched"]
+  if each(false, true) { tab.click("Watch again") }
+  wait(8s)
+  expect tab.texts(css(".order")) == ["1", "2", "3", "4"] and tab.count(css(".fossil")) == 4
+  expect tab.count(css(".score li")) == 4 and tab.count(role(:img, "100 cm, straight")) == 4
+  for i, place in ["450.0 376.0", "550.0 424.0", "650.0 376.0", "750.0 424.0"] {
+    expect tab.attribute(css(".order", text: "{i + 1}"), "transform")
+      == "translate({place}) rotate(0.0)"
+  }
+
+  // The animal ends with its feet in the last two prints.
+  expect tab.attribute(css(".dancer .foot.left"), "transform")
+    == "translate(650.0 376.0) rotate(352.0) scale(1 -1) scale(0.85)"
+  expect tab.attribute(css(".dancer .foot.right"), "transform")
+    == "translate(750.0 424.0) rotate(8.0) scale(1 1) scale(0.85)"
 }
 
 test "the keys don't disturb a performance, which can be watched or tried again" {
