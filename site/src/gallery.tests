@@ -1,6 +1,6 @@
 import test_tabs { css, role, wait }
 
-import ./playing { dance, open_page, tally }
+import ./playing { dance, dance_without_stopping, open_page, tally }
 
 with test_tabs
 
@@ -18,13 +18,7 @@ test "stars are kept after a reload, and only a matched slab gives its route awa
 test "an unbroken dance earns three stars, which a worse one doesn't take away" {
   tab = open_page()
   moves = Exhibit.stroll.slab().moves()
-  for i, move in moves {
-    tab.type("Pace", "{move.pace}")
-    tab.type("Turn", "{move.turn}")
-    tab.click("Step")
-    while tab.count(css(".lit")) < i { wait(100ms) }
-  }
-
+  dance_without_stopping(tab, moves)
   wait(1500ms)
   expect tab.count(css(".earned")) == 3
   tab.click("Try again")

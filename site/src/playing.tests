@@ -1,5 +1,5 @@
 // Helpers for playing the page as a person would.
-import test_tabs { BrowserTab, css, open_blank_tab, wait }
+import test_tabs { BrowserTab, becomes_true, css, open_blank_tab, wait }
 
 import ./gait { Move, Pace, Pose }
 import ./link
@@ -27,6 +27,17 @@ pub fn dance(tab: BrowserTab, moves: [Move]) {
     tab.type("Turn", "{move.turn}")
     tab.click("Step")
     wait(1100ms)
+  }
+}
+
+// Asks for each move while the last foot is in the air. Every one of them has to light a print.
+pub fn dance_without_stopping(tab: BrowserTab, moves: [Move]) {
+  lit_before = tab.count(css(".lit"))
+  for i, move in moves {
+    tab.type("Pace", "{move.pace}")
+    tab.type("Turn", "{move.turn}")
+    tab.click("Step")
+    expect becomes_true(2s, () => tab.count(css(".lit")) >= lit_before + i)
   }
 }
 
