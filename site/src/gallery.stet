@@ -7,6 +7,7 @@ import ./collection { Exhibit }
 import ./drawing { curve, placed_on }
 import ./gait { slab_height, slab_width }
 import ./game
+import ./layering { drawing_order }
 import ./link
 import ./prints { foot_shape }
 import ./progress
@@ -63,7 +64,8 @@ view Thumbnail(slab: Run, is_matched: Bool) {
         d={curve(slab.steps.map(step => step.from.place().point) + [slab.end().place().point])}
       />
     }
-    for i, print in slab.prints() key i {
+    for i in drawing_order(slab.prints()) {
+      print = slab.steps[i].print
       <path
         class="mark {print.side.name}"
         d={foot_shape}
