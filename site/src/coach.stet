@@ -1,7 +1,7 @@
 // Tells the player what a footfall would do, before it's made.
 import ./attempt { Attempt }
-import ./gait { Print }
-import ./matching { choose, is_over }
+import ./gait { Move, Print }
+import ./matching { choose, is_over, separation }
 
 pub table Verdict | advice: Str {
   fit             | "That fits. Take the step."
@@ -13,6 +13,14 @@ pub table Verdict | advice: Str {
 
 pub fn judge(attempt: Attempt, foot: Print) -> Verdict {
   claim (result == :fit) == (choose(foot, attempt.slab.prints(), attempt.claimed) is not none)
+  claim (result == :bare_stone)
+    == every step in attempt.slab.steps { separation(foot, step.print) > 22 * 22 }
+  claim (result == :fit or result == :wrong_angle) == any i in 0..attempt.slab.steps.size {
+    is_dark_under(attempt, foot, i) and attempt.slab.steps[i].print.side == foot.side
+  }
+
+  claim (result == :bare_stone or result == :already_lit)
+    == every i in 0..attempt.slab.steps.size { not is_dark_under(attempt, foot, i) }
 
   fossils = attempt.slab.prints()
   if choose(foot, fossils, attempt.claimed) is not none { return :fit }
@@ -22,4 +30,18 @@ pub fn judge(attempt: Attempt, foot: Print) -> Verdict {
   if dark.any(i => fossils[i].side == foot.side) { return :wrong_angle }
   if not dark.is_empty() { return :wrong_foot }
   if under.is_empty() { :bare_stone } else { :already_lit }
+}
+
+spec fn is_dark_under(attempt: Attempt, foot: Print, fossil: Int) -> Bool {
+  separation(foot, attempt.slab.steps[fossil].print) <= 22 * 22 and not attempt.is_lit(fossil)
+}
+
+// The coach says "That fits" just when the step would light a print.
+pub fn advice_comes_true(attempt: Attempt, move: Move) -> Bool {
+  claim result
+
+  var after = copy attempt
+  after.step(move)
+  has_lit = after.claimed[attempt.claimed.size] is not none
+  has_lit == (judge(attempt, attempt.walk.end().footfall(move)) == :fit)
 }
