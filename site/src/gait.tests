@@ -20,6 +20,54 @@ test "a faster pace takes a longer stride" (pace: Pace, turn: Turn) {
   expect long.length() > short.length()
 }
 
+test "a stride from one print to the next of that foot is two paces, in any direction" {
+  for heading in 0..360 {
+    // From this far behind the middle, three steps stay clear of the margin.
+    behind = Point { x: 550.0, y: 390.0 } - toward(F64(heading)) * 200.0
+    start = Pose { x: behind.x.to_int_clamped(), y: behind.y.to_int_clamped(), heading }
+    for pace in slowest..=fastest {
+      move = Move { pace, turn: 0 }
+      first = start.footfall(move).place().point
+      third = start.after(move).after(move).footfall(move).place().point
+      expect (third - first).length().is_near(2.0 * F64(pace), 3.0)
+    }
+  }
+}
+
+// How far to the right of the body's middle line a footfall is, judged from where things end up.
+fn offset_to_the_right(pose: Pose, move: Move) -> F64 {
+  hips = pose.after(move)
+  foot = pose.footfall(move)
+  facing = F64(hips.heading).to_radians()
+  F64(foot.y - hips.y) * facing.cos() - F64(foot.x - hips.x) * facing.sin()
+}
+
+// Rounding to whole centimeters blurs the turns between 46 and 54 degrees.
+test "the outer foot really lands across the body in a tight turn" (pose: Pose, move: Move) {
+  is_left = pose.next_foot == :left
+  outward = offset_to_the_right(pose, move) * (if is_left { -1.0 } else { 1.0 })
+  turn_away = if is_left { move.turn } else { -move.turn }
+  if turn_away <= 0 { expect outward.is_near(24.0, 1.5) }
+  if turn_away <= 46 { expect outward > 0.0 }
+  if turn_away >= 54 { expect outward < 0.0 }
+  if turn_away >= 100 { expect outward.is_near(-24.0, 1.5) }
+}
+
+test "a step turns the animal by just its turn, and the toes point outward" (
+  pose: Pose,
+  move: Move,
+) {
+  heading = (pose.heading + move.turn + 360) % 360
+  expect pose.after(move).heading == heading
+  expect pose.footfall(move).angle
+    == (heading + if pose.next_foot == :left { 352 } else { 8 }) % 360
+}
+
+test "before the first step, the feet stand on either side of the hips" {
+  expect facing_east.standing_foot(:left) == Print { side: :left, x: 500, y: 376, angle: 352 }
+  expect facing_east.standing_foot(:right) == Print { side: :right, x: 500, y: 424, angle: 8 }
+}
+
 test "in a tight right turn, the left foot lands to the right of the hips" {
   move = Move { pace: 100, turn: 90 }
 

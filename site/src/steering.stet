@@ -27,12 +27,23 @@ pub type Nudge = faster | slower | left | right
 
 // Goes to the next notch, even from between two.
 pub fn nudged(move: Move, nudge: Nudge) -> Move {
+  claim match nudge {
+    :faster => result.turn == move.turn and is_next_notch(move.pace, result.pace, 20, 140)
+    :slower => result.turn == move.turn and is_next_notch(-move.pace, -result.pace, 20, -20)
+    :left => result.pace == move.pace and is_next_notch(-move.turn, -result.turn, 15, 120)
+    :right => result.pace == move.pace and is_next_notch(move.turn, result.turn, 15, 120)
+  }
+
   match nudge {
     :faster => Move { ..move, pace: min(notch_above(move.pace, pace_notch), fastest) }
     :slower => Move { ..move, pace: max(notch_below(move.pace, pace_notch), slowest) }
     :left => Move { ..move, turn: max(notch_below(move.turn, turn_notch), -tightest) }
     :right => Move { ..move, turn: min(notch_above(move.turn, turn_notch), tightest) }
   }
+}
+
+spec fn is_next_notch(from: Int, to: Int, notch: Int, limit: Int) -> Bool {
+  if from == limit { to == limit } else { to % notch == 0 and from < to <= from + notch }
 }
 
 fn notch_above(value: Int, notch: Int) -> Int { (value.floor_div(notch) + 1) * notch }
