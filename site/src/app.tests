@@ -20,6 +20,8 @@ test "an arrow key goes one notch, even when a slider has the focus" {
   tab.press_in("Pace", "up")
   tab.press_in("Turn", "left")
   expect readings(tab) == "80 cm, 15° left"
+  tab.press_in("Turn", "down")
+  expect readings(tab) == "60 cm, 15° left"
 }
 
 test "the page survives random use" {

@@ -1,6 +1,6 @@
 import test_tabs { css, wait }
 
-import ./playing { dance, open_page, open_straight_slab, readings, tally }
+import ./playing { dance, open_page, open_straight_slab, readings, tally, twirl }
 
 with test_tabs
 
@@ -74,4 +74,28 @@ test "the print that lights is the one under the foot, even out of order" {
     == "translate(405.0 376.0) rotate(352.0) scale(1 -1)"
   expect tab.attribute(css(".lit .hollow"), "transform")
     == "translate(550.0 424.0) rotate(8.0) scale(1 1)"
+}
+
+test "the bar and the animal's flesh go by lit prints, and not by steps" {
+  tab = open_straight_slab(100)
+  dance(tab, twirl)
+  dance(tab, [Move { pace: 100, turn: 0 }])
+  expect tally(tab) == "1 of 4 prints lit, 4 stray steps"
+  expect tab.attribute(css("progress"), "value") == "1"
+    and tab.attribute(css("progress"), "max") == "4"
+  expect tab.attribute(css(".flesh"), "opacity") == "0.15"
+}
+
+test "the advice says why the outline doesn't fit" {
+  // The first two prints are at (330, 376) and (350, 424), and the left foot can reach both.
+  tab = open_straight_slab(20)
+  (pace, turn, advice) = each(
+    (20, 0, "That fits. Take the step."),
+    (20, -35, "The toes point the wrong way for that print."),
+    (44, 50, "That print belongs to the other foot."),
+    (140, 0, "Steer the dotted outline onto a print of its color."),
+  )
+  tab.type("Pace", "{pace}")
+  tab.type("Turn", "{turn}")
+  expect tab.texts(css(".advice span")) == [advice]
 }

@@ -69,6 +69,8 @@ test "saved stars are read back, even if they've been tampered with" {
   tab = open_page()
   tab.store(:local, "progress", `{"stars":{"dash":1,"eight":99,"clover":-5,"tangle":3,"waltz":2}}`)
   expect kept_stars(tab) == [0, 1, 0, 3, 0, 0, 0, 3]
+  tab.click("Slabs")
+  expect tab.count(css(".route")) == 3
   tab.store(:local, "progress", "fossilized")
   expect kept_stars(tab) == [0, 0, 0, 0, 0, 0, 0, 0]
 }

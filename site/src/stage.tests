@@ -13,6 +13,8 @@ test "the mouse aims by hovering, and a click takes one step" {
   tab = open_page()
   tab.point_at(css(".scene"), bait.x, bait.y)
   expect readings(tab) == "80 cm, straight" and tab.count(css(".dragonfly")) == 1
+  tab.right_click(css(".scene"))
+  expect tab.is_disabled("Step back")
   tab.pointer_down()
   tab.pointer_up()
   wait(2500ms)

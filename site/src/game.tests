@@ -1,0 +1,83 @@
+// What the page shows and does while a foot is in the air. The straight slab's prints are at
+// x = 450, 550, 650 and 750, and a step takes 900 ms.
+import test_tabs { BrowserTab, css, wait }
+
+import ./playing { open_page, open_straight_slab, readings, tally }
+
+with test_tabs
+
+fn transform(tab: BrowserTab, selector: Str) -> Text {
+  tab.attribute(css(selector), "transform") else panic("no transform")
+}
+
+test "the next step is aimed from where the one in the air will end" {
+  tab = open_straight_slab(100)
+  tab.type("Pace", "100")
+  tab.click("Step")
+  wait(300ms)
+  expect tally(tab) == "0 of 4 prints lit, 0 stray steps"
+  expect tab.is_visible("Next is the right foot") and tab.is_visible("That fits. Take the step.")
+  expect transform(tab, ".aim.fit .outline")
+    == "translate(550.0 424.0) rotate(8.0) scale(1 1) scale(1.1)"
+
+  // This is 205 cm ahead of where the hips will be.
+  tab.point_at(css(".scene"), 605.0, 400.0)
+  expect readings(tab) == "100 cm, straight"
+}
+
+test "a print that a step in the air will light isn't offered again" {
+  tab = open_straight_slab(100)
+  tab.type("Pace", "100")
+  tab.click("Step")
+  tab.type("Pace", "20")
+  tab.click("Step")
+  expect transform(tab, ".outline").starts_with("translate(450.0 376.0)")
+  expect tab.count(css(".lit")) == 0 and tab.count(css(".aim.fit")) == 0
+  expect tab.is_visible("That print is already lit.")
+}
+
+test "the animal walks the player's steps, and a stray leaves its mark when it lands" {
+  tab = open_straight_slab(100)
+  expect transform(tab, ".pelvis") == "translate(300.0 400.0) rotate(0.0)"
+  tab.click("Step")
+  wait(500ms)
+  x = transform(tab, ".pelvis").strip_prefix("translate(")?.cut(' ').0.to_float() else panic("no x")
+  expect 320.0 < x < 345.0 and tab.count(css(".scuff")) == 0
+  wait(1s)
+  expect transform(tab, ".pelvis") == "translate(360.0 400.0) rotate(0.0)"
+  expect transform(tab, ".foot.left").starts_with("translate(390.0 376.0) rotate(352.0)")
+  expect transform(tab, ".foot.right").starts_with("translate(300.0 424.0) rotate(8.0)")
+  expect tab.count(css(".scuff")) == 1
+}
+
+test "in the mud, a step in the air is counted, but has left no print" {
+  tab = open_page("/?slab=mud")
+  tab.click("Step")
+  expect tab.has_text(css("aside"), "1 step so far.") and tab.count(css(".fossil")) == 0
+  wait(1100ms)
+  expect tab.count(css(".fossil")) == 1
+}
+
+test "stepping back or starting over halts the animal, even if Space is still held" {
+  tab = open_straight_slab(100)
+  tab.type("Pace", "100")
+  tab.key_down("space")
+  wait(2200ms)
+  (key, lit) = each(("z", 2), ("r", 0))
+  tab.press(key)
+  wait(3s)
+  expect tally(tab) == "{lit} of 4 prints lit, 0 stray steps"
+}
+
+test "a step waits while its tab is hidden" {
+  tab = open_straight_slab(100)
+  tab.type("Pace", "100")
+  tab.click("Step")
+  tab.hide()
+  wait(10s)
+  tab.show()
+  wait(300ms)
+  expect tab.count(css(".lit")) == 0
+  wait(1s)
+  expect tab.count(css(".lit")) == 1
+}
