@@ -177,17 +177,10 @@ proof fn each_lights_one(claimed: [Int?], total: Size) {
   if claimed.size > 0 {
     rest = claimed[..claimed.size - 1]
     each_lights_one(rest, total)
-    prove claimed == rest + [claimed[claimed.size - 1]]
     if claimed[claimed.size - 1] is some(last) {
       count_differs_at(
         range_list(0, total),
         last,
-        fossil => claimed.has(some(fossil)),
-        fossil => rest.has(some(fossil)),
-      )
-    } else {
-      count_same(
-        range_list(0, total),
         fossil => claimed.has(some(fossil)),
         fossil => rest.has(some(fossil)),
       )
@@ -220,10 +213,6 @@ pub proof fn later_steps_stray(earlier: Attempt, later: Attempt) {
     later.claimed[later.claimed.size - 1] is none
   }
 
-  prove every fossil in 0..later.slab.steps.size {
-    if earlier.is_lit(fossil) { later.is_lit(fossil) }
-  }
-
   prove if later.claimed.last() is some(some(fossil))
       and earlier.claimed.size < later.claimed.size {
     not earlier.is_lit(fossil)
@@ -237,8 +226,6 @@ pub proof fn faithful_steps_light_their_own(attempt: Attempt) {
   claim attempt.is_matched() == (attempt.claimed.size == attempt.slab.steps.size)
 
   lit_in_order(attempt, attempt.claimed.size)
-  prove not attempt.is_lit(attempt.claimed.size)
-  prove every i in 0..attempt.claimed.size { attempt.is_lit(i) }
 }
 
 proof fn lit_in_order(attempt: Attempt, count: Int) {
@@ -248,11 +235,12 @@ proof fn lit_in_order(attempt: Attempt, count: Int) {
   if count > 0 {
     at = count - 1
     lit_in_order(attempt, at)
+
+    // The foot lands exactly in its own print, which is still dark, and all the earlier ones are
+    // lit.
     step_is_settled(attempt.walk, attempt.slab, at)
     prove not attempt.claimed[..at].has(some(at))
     prove fits(attempt.walk.steps[at].print, attempt.slab.steps[at].print)
-    prove separation(attempt.walk.steps[at].print, attempt.slab.steps[at].print) == 0
-    prove attempt.claimed[at] is some(chosen) and chosen <= at
     prove if attempt.claimed[at] is some(chosen) and chosen < at {
       attempt.claimed[chosen] == some(chosen)
     }

@@ -43,9 +43,6 @@ pub fn encode(slab: Run) -> Text {
   bytes.put_be16(u16(slab.start.heading))
   for at, move in slab.moves() {
     invariant bytes.size == 6 + 2 * at
-    invariant number_at(bytes, 0) == slab.start.x
-      and number_at(bytes, 2) == slab.start.y
-      and number_at(bytes, 4) == slab.start.heading
     invariant every i in 0..at { is_move_at(bytes, i, slab.steps[i].move) }
 
     bytes.extend([u8(move.pace), u8(move.turn + tightest)])

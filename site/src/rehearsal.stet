@@ -158,6 +158,8 @@ pub proof fn recorded_moves_match(rehearsal: Rehearsal) {
   }
 
   faithful_steps_light_their_own(rehearsal.planned)
+
+  // What has landed is the start of the plan, so it's faithful too.
   faithful_steps_light_their_own(rehearsal.landed)
 }
 
@@ -167,7 +169,6 @@ pub fn play_through(slab: Run) -> Rehearsal {
   claim result.landed.slab == slab and result.award() == some(Award.unbroken)
 
   var rehearsal = Rehearsal(slab)
-  proof recorded_moves_match(rehearsal)
   rehearsal.ask(slab.steps[0].move)
   for at in 0..slab.steps.size {
     invariant rehearsal.planned.slab == slab and rehearsal.planned.is_faithful()
@@ -179,13 +180,8 @@ pub fn play_through(slab: Run) -> Rehearsal {
     if at + 1 < slab.steps.size { rehearsal.ask(slab.steps[at + 1].move) }
     prove rehearsal.planned.claimed.size == min(at + 2, slab.steps.size)
     prove rehearsal.planned.is_faithful()
-    prove rehearsal.is_moving()
     prove not (rehearsal.part_of_step + 1.0 < 1.0)
     _ = rehearsal.advance(1.0, none)
-    prove rehearsal.landed.claimed.size == at + 1
-    prove rehearsal.planned.claimed.size == min(at + 2, slab.steps.size)
-    prove rehearsal.planned.is_faithful()
-    proof faithful_steps_light_their_own(rehearsal.landed)
   }
 
   proof recorded_moves_match(rehearsal)

@@ -82,6 +82,7 @@ pub proof fn moves_settle_a_run(a: Run, b: Run) {
   require every i in 0..a.steps.size { a.steps[i].move == b.steps[i].move }
   claim a == b
 
+  // Each step begins where the last one ended, so its move settles the rest of it.
   prove every i in 0..a.steps.size { a.steps[i] == b.steps[i] } by { step_is_settled(a, b, i) }
 }
 
