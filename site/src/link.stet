@@ -52,6 +52,7 @@ pub fn encode(slab: Run) -> Text {
 }
 
 pub fn decode(code: Str) -> Run? {
+  claim never panics
   claim (result is not none)
     == (codec.hex_decoded(code) is some(written) and is_well_formed(written))
   claim if result is some(slab) {

@@ -62,6 +62,7 @@ pub fn Rehearsal.can_go_on(self) -> Bool {
 // One step can wait behind the one that's under way. Any more are dropped.
 pub fn Rehearsal.ask(edit self, move: Move) {
   spec asked = old @planned.claimed.size
+  claim never panics
   claim identical(self, Rehearsal { ..old self, planned: @planned })
   claim (old @planned).leads_to(@planned)
   claim if asked <= @landed.claimed.size + 1 and (old self).can_go_on() {
@@ -77,6 +78,7 @@ pub fn Rehearsal.ask(edit self, move: Move) {
 // whenever no other is waiting.
 pub fn Rehearsal.advance(edit self, beats: F64, onward: Move?) -> Bool {
   spec is_walking = (old self).is_moving() or (onward is not none and (old self).can_go_on())
+  claim never panics
   claim result == (is_walking and not (old @part_of_step + beats < 1.0))
   claim @landed.claimed.size == old @landed.claimed.size + Int(result)
   claim if result { not (@part_of_step < 0.0) }
@@ -110,6 +112,7 @@ pub fn Rehearsal.advance(edit self, beats: F64, onward: Move?) -> Bool {
 // Calls off the steps that haven't landed, or else takes back the last one that has.
 pub fn Rehearsal.step_back(edit self) {
   spec done = old @landed.claimed.size
+  claim never panics
   claim @landed.leads_to(old @landed) and not @is_moving()
   claim @landed.claimed.size == if (old self).is_moving() { done } else { max(done - 1, 0) }
 
