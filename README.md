@@ -23,26 +23,51 @@ You choose a pace and a turn for each step, and a dotted outline shows where the
 - A step is settled once it begins, and you can aim the next while the foot is in the air.
 - Matching a slab earns one star, leaving no stray step two, and never stopping as well three. The browser keeps your best on each of the collection's eight slabs, but not a walk that's half done.
 - **Slabs** also digs up new dances. **Make your own** gives you wet mud to dance in, for 4 to 40 steps, and turns it into a slab that you can send as a link.
+- A link counts as damaged if it starts the animal within 70 cm of the edge, where a foot could be off the stone.
 - During a walk, Space steps even if a button has the focus. Enter presses the button.
 
 ## The rules
 
 A foot *fits* a print if it's the same foot, within 22 cm and 30°. A print that's lit can't be claimed again.
 
-These are **proved**, for every slab and every walk:
+These are **proved**, for every slab and every walk.
 
-- A foot fits a print just when the sentence above says so (matching.stet).
-- Every slab is a recorded run of the walking model: each print is the model's footfall for its move, and each step begins where the last one ended (run.stet).
-- Every slab can be matched. Making its recorded moves lights every print, with no stray step (`retrace` in attempt.stet).
-- A left foot never claims a right print, nor a right foot a left one (attempt.stet).
+*Slabs* (gait, run, link)
+
+- Every slab is a recorded run of the walking model. It keeps the start and the moves that it was given, each print is the model's footfall for its move, and each step begins where the last one ended. The feet take turns, and a step never ends with the hips within 120 cm of the edge.
+- A link gives back the slab that it was made from, if that has 4 to 40 steps and starts on the left foot, as the page's all do. A link opens just when it's well formed, and no text makes its reader panic.
+
+*Prints* (matching, attempt, coach, layering)
+
+- A foot fits a print just when the sentence above says so.
+- A left foot never claims a right print, nor a right foot a left one.
 - Each footfall claims at most one print, and only one that it fits. No print is claimed twice.
-- If a footfall fits any dark prints, it claims the nearest of them. The one-line formula that ranks their distances is shared by the claim and the code, and is only tested.
+- If a footfall fits any dark prints, it claims the nearest of them, and the earlier of two that are as near. The claims measure that distance for themselves.
+- The tally is the number of lit prints, and reaches the total just when the slab is matched. Every other step is a stray.
+- The coach finds that a step fits just when it would light a print. Otherwise the reason that it picks is the right one.
+- The order for drawing prints has each of them once, and goes only by their places, angles and sides, so it says nothing of the dance.
 
-These are **only tested**:
+*Playing* (rehearsal, steering, performance, progress)
 
-- The walking model's geometry: strides are longer at speed, the outer foot crosses over in turns of more than 50°, and feet stay on the stone.
-- The steps that land are the ones that were asked for, and land where the outline was.
-- Steering, the advice, the tally, the stars, links, the dances that are dug up, and what the page draws.
+- Every slab can be matched. Its recorded moves light every print, with no stray step, however the frames fall and whatever was tried and taken back (`recorded_moves_match`). Asking for each before the last one lands earns three stars (`play_through`).
+- A step that's asked for is taken, unless one is waiting already, the steps so far match the slab, or the mud is full. What lands is what was planned, and lights the same prints. Asking, landing and stepping back never panic.
+- Stepping back calls off the steps that haven't landed, or else undoes just the last one that has. It counts as a stop, unless it goes back to the start.
+- A match earns one star if any step strayed, two if the animal stopped, and otherwise three. Recording an award keeps the better of it and the old one, and changes no other slab's.
+- A performance can only be made from an attempt that matches its slab, and it holds that slab's recorded dance.
+- A nudge goes to the next notch of the pace or the turn, and leaves the other alone.
+
+The proofs stop at the walking model's geometry, of which they know little but that the same move from the same pose gives the same print. They also stop at the page: no claim says which values its handlers and views pass to the rules, or what's drawn. So these are **only tested**:
+
+- Strides are longer at speed, and the outer foot crosses over in turns of more than 50°. The middle of each foot stays on the stone, both where the animal first stands and wherever it steps.
+- The pointer, the keys and the sliders ask for the right moves. The outline and the advice are for the next step, even while a foot is in the air, and the foot lands where the outline was.
+- The page draws the prints where they lie and in the order above, in the thumbnails too. It shows the tally, the advice's words, and the animal where it has walked to.
+- The performance begins when the last print lights, and the animal dances it with its tail swinging. A `tested claim` in game.stet checks the first of those after every event of every page test.
+- The award that was earned is the one that's recorded, for the right exhibit, and it outlasts a reload and another tab's save.
+- The exhibits and the dances that are dug up are readable, and keep clear of the edge.
+
+model.tests also plays whole games against a slow model of these rules.
+
+That the hips are never within 70 cm of the edge is part of a pose's type. It's **checked at run time** wherever it isn't proved, and a link's start is tested as the link is read.
 
 The sound's pitches are tested, and so is playing with it on, but nobody has listened to it.
 
@@ -52,7 +77,7 @@ It's all in site/src.
 
 | | Files |
 |-|-|
-| The rules | gait, run, matching, attempt, rehearsal, steering, coach, geometry |
+| The rules | gait, run, matching, attempt, rehearsal, steering, coach, layering, geometry |
 | Slabs | collection, quarry, link, venue |
 | The animal's motion | posture, performance |
 | State and input | game, progress, keyboard, framing, sound |
