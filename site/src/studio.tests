@@ -40,3 +40,13 @@ test "the mud takes no more steps than a link can hold" {
   tab.click("Turn it to stone")
   expect tally(tab) == "0 of 40 prints lit, 0 stray steps"
 }
+
+test "a dance in the mud outlasts a reload, and Back returns to it from the stone" {
+  tab = open_page("/?slab=mud")
+  dance(tab, jig)
+  tab.reload()
+  expect tab.is_visible("4 steps so far. There's room for 36 more.")
+  tab.click("Turn it to stone")
+  tab.back()
+  expect tab.count(css(".fossil")) == 4
+}
