@@ -1,0 +1,86 @@
+// Nothing but stepping back and starting over ever takes a step out of the mud.
+import test_tabs { BrowserTab, css, wait }
+
+import ./gait { Move }
+import ./link
+import ./playing { dance, open_page, twirl }
+import ./run { Run }
+import ./venue { Venue }
+
+with test_tabs
+
+type Happening = step(Move) | step_back | start_over | reload | reopen | visit_a_slab | petrify
+type Sitting = List<Happening> where it.size <= 8
+
+// The address of the stone has every move in it.
+fn expect_dance(tab: BrowserTab, moves: [Move]) {
+  expect tab.count(css(".fossil")) == moves.size
+  if moves.size < 4 { return }
+  tab.click("Turn it to stone")
+  expect tab.address() == "/?slab={link.encode(Run.record(Venue.mud.slab().start, moves))}"
+  tab.back()
+}
+
+test "the mud holds just what was danced in it, wherever the dancer has been" (sitting: Sitting) {
+  set_time_limit(120s)
+  var tab = open_page("/?slab=mud"), moves: List<Move> = twirl
+  dance(tab, moves)
+  for happening in sitting {
+    match happening {
+      :step(move) => {
+        dance(tab, [move])
+        moves.push(move)
+      }
+      :step_back => {
+        tab.press("z")
+        _ = moves.pop()
+      }
+      :start_over => {
+        tab.press("r")
+        moves.clear()
+      }
+      :reload => tab.reload()
+      :reopen => {
+        tab.close()
+        tab = open_page("/?slab=mud")
+      }
+      :visit_a_slab => {
+        tab.click("Slabs")
+        tab.click(css("nav a:first-child"))
+        dance(tab, twirl[..1])
+        tab.click("Make your own")
+      }
+      :petrify => expect_dance(tab, moves)
+    }
+  }
+
+  expect_dance(tab, moves)
+}
+
+test "a step that's still in the air is kept, whether it was asked for or held" {
+  tab = open_page("/?slab=mud")
+  tab.key_down("space")
+  (time, steps) = each((0ms, 1), (1300ms, 2))
+  wait(time)
+  tab.reload()
+  expect tab.count(css(".fossil")) == steps
+}
+
+test "two tabs that dance at once each keep their own, and a new tab gets the latest" {
+  first = open_page("/?slab=mud")
+  second = open_page("/?slab=mud")
+  ahead = Move { pace: 60, turn: 0 }
+  for _ in 0..4 {
+    first.click("Step")
+    dance(second, twirl[..1])
+  }
+
+  first.reload()
+  expect_dance(first, [ahead; 4])
+  third = open_page("/?slab=mud")
+  expect_dance(third, twirl)
+
+  third.click("Start over")
+  second.reload()
+  expect_dance(second, twirl)
+}
