@@ -21,8 +21,9 @@ You choose a pace and a turn for each step, and a dotted outline shows where the
 
 - Prints can be lit in any order. The performance is the dance that made the slab.
 - A step is settled once it begins, and you can aim the next while the foot is in the air.
-- Matching a slab earns one star, leaving no stray step two, and never stopping as well three. The browser keeps your best on each of the collection's eight slabs, but not a walk that's half done.
+- Matching a slab earns one star, leaving no stray step two, and never stopping as well three. The browser keeps your best on each of the collection's eight slabs, but not a walk across a slab that's half done.
 - **Slabs** also digs up new dances. **Make your own** gives you wet mud to dance in, for 4 to 40 steps, and turns it into a slab that you can send as a link.
+- The mud keeps its dance until you start over, even once it's been turned to stone. Each tab has its own, and a new tab begins with the one that was changed last.
 - A link counts as damaged if it starts the animal within 70 cm of the edge, where a foot could be off the stone.
 - During a walk, Space steps even if a button has the focus. Enter presses the button.
 
@@ -63,6 +64,7 @@ The proofs stop at the walking model's geometry, of which they know little but t
 - The page draws the prints where they lie and in the order above, in the thumbnails too. It shows the tally, the advice's words, and the animal where it has walked to.
 - The performance begins when the last print lights, and the animal dances it with its tail swinging. A `tested claim` in game.stet checks the first of those after every event of every page test.
 - The award that was earned is the one that's recorded, for the right exhibit, and it outlasts a reload and another tab's save.
+- The dance in the mud outlasts a reload, Back, a visit to a slab, a closed tab and another tab's dancing. Only that kept moves are put back as they were is proved (`Rehearsal.in_mud`).
 - The exhibits and the dances that are dug up are readable, and keep clear of the edge.
 
 model.tests also plays whole games against a slow model of these rules.
@@ -80,7 +82,7 @@ It's all in site/src.
 | The rules | gait, run, matching, attempt, rehearsal, steering, coach, layering, geometry |
 | Slabs | collection, quarry, link, venue |
 | The animal's motion | posture, performance |
-| State and input | game, progress, keyboard, framing, sound |
+| State and input | game, progress, mud, keyboard, framing, sound |
 | Views | app, stage, stone, prints, dinosaur, controls, recital, gallery, studio, help, drawing |
 
 The page uses Stet's look, icons, dialog, shortcuts, toasts and tooltips. Space is handled by hand, since widgets/shortcuts doesn't hear a key being let go. It leaves out extra/zoomable, because dragging and the arrow keys already steer.

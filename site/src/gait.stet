@@ -1,6 +1,8 @@
 // The walking model. The dinosaur takes one step to a beat, and its pace and turn decide where the
 // foot comes down. Poses and prints are rounded to whole centimeters and degrees, so that a run can
 // be repeated exactly.
+import json { Json }
+
 import ./geometry { Place, Point, toward }
 
 pub const slab_width = 1100
@@ -48,6 +50,7 @@ pub fn Side.other(self) -> Side {
 
 // All that a player controls.
 pub data Move { pace: Pace, turn: Turn }
+pub Move is Json
 
 // The hips between two steps, and the foot that will step next.
 pub data Pose { x: HipX, y: HipY, heading: Degrees, next_foot: Side = :left }

@@ -5,6 +5,7 @@ import router
 import ./collection { Exhibit }
 import ./gait { Move }
 import ./geometry { Point }
+import ./mud
 import ./performance { Performance }
 import ./posture { Poise }
 import ./progress
@@ -25,7 +26,7 @@ live asked_for = Venue.read(router.query("slab") else Exhibit.stroll.name)
 pub live is_link_damaged = @asked_for is none
 pub live venue = @asked_for else Venue.exhibit(:stroll)
 
-pub var rehearsal = Rehearsal(@venue.slab())
+pub var rehearsal = on_arrival()
 pub var show: Performance? = none
 pub var tempo = Tempo.steady
 pub var poise = Poise {}
@@ -86,6 +87,19 @@ task follow_address {
   restart on @venue
 
   start_over()
+  @rehearsal = on_arrival()
+}
+
+// A slab is begun afresh, but the mud is as it was left.
+fn on_arrival() -> Rehearsal {
+  slab = @venue.slab()
+  if @venue == :mud { Rehearsal.in_mud(slab.start, mud.kept()) } else { Rehearsal(slab) }
+}
+
+task keep_the_mud {
+  restart on @rehearsal.planned
+
+  if @rehearsal.planned.slab.is_empty() { mud.keep(@rehearsal.planned.walk.moves()) }
 }
 
 // A key that's let go in another window is never reported.

@@ -1,16 +1,16 @@
 // Nothing but stepping back and starting over ever takes a step out of the mud.
+import random
 import test_tabs { BrowserTab, css, wait }
 
 import ./gait { Move }
 import ./link
-import ./playing { dance, open_page, twirl }
+import ./playing { ask_for, dance, open_page, twirl }
 import ./run { Run }
 import ./venue { Venue }
 
 with test_tabs
 
-type Happening = step(Move) | step_back | start_over | reload | reopen | visit_a_slab | petrify
-type Sitting = List<Happening> where it.size <= 8
+type Happening = step | step_back | start_over | reload | reopen | visit_a_slab | petrify
 
 // The address of the stone has every move in it.
 fn expect_dance(tab: BrowserTab, moves: [Move]) {
@@ -21,13 +21,15 @@ fn expect_dance(tab: BrowserTab, moves: [Move]) {
   tab.back()
 }
 
-test "the mud holds just what was danced in it, wherever the dancer has been" (sitting: Sitting) {
+test "the mud holds just what was danced in it, wherever the dancer has been" {
   set_time_limit(120s)
+  var rng = random.new(each(0..10))
   var tab = open_page("/?slab=mud"), moves: List<Move> = twirl
   dance(tab, moves)
-  for happening in sitting {
-    match happening {
-      :step(move) => {
+  for _ in 0..30 {
+    match if rng.chance(0.3) { Happening.step } else { Happening.all[rng.below(7)] } {
+      :step => {
+        move = Move { pace: 20 + rng.below(121), turn: rng.below(241) - 120 }
         dance(tab, [move])
         moves.push(move)
       }
@@ -47,11 +49,13 @@ test "the mud holds just what was danced in it, wherever the dancer has been" (s
       :visit_a_slab => {
         tab.click("Slabs")
         tab.click(css("nav a:first-child"))
-        dance(tab, twirl[..1])
+        ask_for(tab, twirl[0])
         tab.click("Make your own")
       }
       :petrify => expect_dance(tab, moves)
     }
+
+    expect tab.count(css(".fossil")) == moves.size
   }
 
   expect_dance(tab, moves)
@@ -83,4 +87,16 @@ test "two tabs that dance at once each keep their own, and a new tab gets the la
   third.click("Start over")
   second.reload()
   expect_dance(second, twirl)
+}
+
+test "a saved dance that's been tampered with gives empty mud, or no more than fits" {
+  tab = open_page()
+  (saved, steps) = each(
+    ("dried up", 0),
+    (`[{"pace":900,"turn":0}]`, 0),
+    ("[{[`{"pace":60,"turn":30}`; 41].join(",")}]", 40),
+  )
+  tab.store(:local, "latest-mud", saved)
+  tab.click("Make your own")
+  expect tab.count(css(".fossil")) == steps
 }

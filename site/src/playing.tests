@@ -21,11 +21,15 @@ pub fn readings(tab: BrowserTab) -> Text { tab.texts(css(".reading")).join(", ")
 // Four steps in a small square, which light nothing and end where they began.
 pub const twirl = [Move { pace: 40, turn: 90 }; 4]
 
+pub fn ask_for(tab: BrowserTab, move: Move) {
+  tab.type("Pace", "{move.pace}")
+  tab.type("Turn", "{move.turn}")
+  tab.click("Step")
+}
+
 pub fn dance(tab: BrowserTab, moves: [Move]) {
   for move in moves {
-    tab.type("Pace", "{move.pace}")
-    tab.type("Turn", "{move.turn}")
-    tab.click("Step")
+    ask_for(tab, move)
     wait(1100ms)
   }
 }
@@ -34,9 +38,7 @@ pub fn dance(tab: BrowserTab, moves: [Move]) {
 pub fn dance_without_stopping(tab: BrowserTab, moves: [Move]) {
   lit_before = tab.count(css(".lit"))
   for i, move in moves {
-    tab.type("Pace", "{move.pace}")
-    tab.type("Turn", "{move.turn}")
-    tab.click("Step")
+    ask_for(tab, move)
     expect becomes_true(2s, () => tab.count(css(".lit")) >= lit_before + i)
   }
 }

@@ -1,7 +1,7 @@
 // An attempt as it unfolds in time. A step is settled when it begins, so that the player can aim
 // the next one while the foot is in the air, but its print only lights when the foot lands.
 import ./attempt { Attempt, faithful_steps_light_their_own, keeps_to_the_plan, later_steps_stray }
-import ./gait { Move }
+import ./gait { Move, Pose }
 import ./link { most_steps }
 import ./run { Run }
 
@@ -35,6 +35,17 @@ pub fn Rehearsal.new(slab: Run) -> Rehearsal {
   claim result.planned.slab == slab and result.planned.claimed.is_empty() and not result.has_stopped
 
   Rehearsal { planned: Attempt(slab), landed: Attempt(slab) }
+}
+
+// Mud that these moves have been danced in, as far as it has room for them.
+pub fn Rehearsal.in_mud(start: Pose, moves: [Move]) -> Rehearsal {
+  claim result.landed.slab.is_empty() and not result.is_moving()
+  claim result.landed.walk.start == start and result.landed.claimed.size == min(moves.size, 40)
+  claim every i in 0..result.landed.claimed.size { result.landed.walk.steps[i].move == moves[i] }
+
+  var danced = Attempt(Run(start))
+  for move in moves[..min(moves.size, most_steps)] { danced.step(move) }
+  Rehearsal { planned: danced, landed: danced }
 }
 
 pub fn Rehearsal.beat(self) -> F64 { F64(@landed.claimed.size) + @part_of_step }
