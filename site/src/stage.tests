@@ -65,3 +65,13 @@ test "holding the mouse down keeps the animal walking, until it's let go" {
   wait(2s)
   expect tally(tab) == "2 of 4 prints lit, 0 stray steps"
 }
+
+test "a held Space keeps the animal walking when the mouse leaves the slab" {
+  tab = open_straight_slab(140)
+  tab.point_at(css(".scene"), 1000.0, 400.0)
+  tab.key_down("space")
+  wait(300ms)
+  tab.hover("Step")
+  wait(4s)
+  expect tab.texts(css(".earned strong")) == ["Matched", "Sure-footed", "Unbroken"]
+}
