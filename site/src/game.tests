@@ -81,3 +81,45 @@ test "a step waits while its tab is hidden" {
   wait(1s)
   expect tab.count(css(".lit")) == 1
 }
+
+type Gesture = space | button | leave_slab | tap_slab
+
+data Held { space: Bool = false, button: Bool = false }
+
+// Space and the mouse's button are pressed if they're up, and let go if they're down.
+fn Held.make(edit self, tab: BrowserTab, gesture: Gesture) {
+  match gesture {
+    :space => {
+      if @space { tab.key_up("space") } else { tab.key_down("space") }
+      @space = not @space
+    }
+    :button => {
+      tab.hover(css(".scene"))
+      if @button { tab.pointer_up() } else { tab.pointer_down() }
+      @button = not @button
+    }
+    :leave_slab => {
+      tab.hover(css(".scene"))
+      tab.hover("Step")
+    }
+    :tap_slab => tab.tap(css(".scene"))
+  }
+}
+
+test "after any gesture, the animal walks on just if Space or the mouse is still held" {
+  set_time_limit(120s)
+  tab = open_page("/?slab=mud")
+  tab.resize(560, 400)
+  tab.click("Quick")
+  var held = Held {}
+  if each(true, false) { held.make(tab, :space) }
+  if each(true, false) { held.make(tab, :button) }
+
+  // The toggles come in pairs, so each gesture begins with the same things held.
+  for gesture in [Gesture.leave_slab, :tap_slab, :space, :space, :button, :button] {
+    held.make(tab, gesture)
+    steps_so_far = tab.texts(css("aside > [role=status]"))
+    wait(1300ms)
+    expect (tab.texts(css("aside > [role=status]")) != steps_so_far) == (held.space or held.button)
+  }
+}
