@@ -60,7 +60,7 @@ These are **proved**, for every slab and every walk.
 The proofs stop at the walking model's geometry, of which they know little but that the same move from the same pose gives the same print. They also stop at the page: no claim says which values its handlers and views pass to the rules, or what's drawn. So these are **only tested**:
 
 - Strides are longer at speed, and the outer foot crosses over in turns of more than 50°. The middle of each foot stays on the stone, both where the animal first stands and wherever it steps.
-- The pointer, the keys and the sliders ask for the right moves. The outline and the advice are for the next step, even while a foot is in the air, and the foot lands where the outline was.
+- The pointer, the keys and the sliders ask for the right moves, and the animal walks on just while Space or the mouse is held. The outline and the advice are for the next step, even while a foot is in the air, and the foot lands where the outline was.
 - The page draws the prints where they lie and in the order above, in the thumbnails too. It shows the tally, the advice's words, and the animal where it has walked to.
 - The performance begins when the last print lights, and the animal dances it with its tail swinging. A `tested claim` in game.stet checks the first of those after every event of every page test.
 - The award that was earned is the one that's recorded, for the right exhibit, and it outlasts a reload and another tab's save.

@@ -35,8 +35,9 @@ pub var poise = Poise {}
 pub var lure: Point? = none
 var reins = first_move
 
-// Whether a key or a button is being held down to keep the animal walking.
-var is_urged = false
+// The animal keeps walking while any of these is held down.
+pub type Hold = space_bar | mouse_button
+var holds = Set<Hold>()
 
 pub live aim = if @lure is some(lure) { chase(@rehearsal.planned.walk.end(), lure) } else { @reins }
 
@@ -59,12 +60,13 @@ pub fn step() {
   @rehearsal.ask(@aim)
 }
 
-pub fn start_walking() {
+pub fn hold(what: Hold) {
   step()
-  @is_urged = true
+  _ = @holds.add(what)
 }
 
-pub fn stop_walking() { @is_urged = false }
+pub fn let_go(what: Hold) { _ = @holds.swap_remove(what) }
+fn stop_walking() { @holds.clear() }
 
 pub fn step_back() {
   stop_walking()
@@ -124,7 +126,7 @@ task animate {
 
 fn rehearse(seconds: F64) {
   beats = seconds / @tempo.seconds_a_beat
-  if @rehearsal.advance(beats, if @is_urged { some(@aim) } else { none }) { land() }
+  if @rehearsal.advance(beats, if @holds.is_empty() { none } else { some(@aim) }) { land() }
 
   under_way = @rehearsal.planned.walk.steps.get(@rehearsal.landed.claimed.size)?.move
   wanted = Poise {

@@ -23,7 +23,7 @@ pub fn press(event: KeyEvent) {
   // A Space that's still held from the last step mustn't scroll the performance away.
   if event.key == " " and (game.show is none or event.repeat) {
     event.prevent_default()
-    if not event.repeat { game.start_walking() }
+    if not event.repeat { game.hold(:space_bar) }
     return
   }
 
@@ -37,5 +37,5 @@ pub fn press(event: KeyEvent) {
 }
 
 pub fn release(event: KeyEvent) {
-  if event.key == " " { game.stop_walking() }
+  if event.key == " " { game.let_go(:space_bar) }
 }

@@ -22,8 +22,8 @@ pub view Stage() {
       on.pointermove={lead(event)}
       on.pointerdown={press(event)}
       on.pointerup={release(event)}
-      on.pointercancel={abandon()}
-      on.pointerleave={abandon()}
+      on.pointercancel={abandon(event)}
+      on.pointerleave={abandon(event)}
     >
       <Glows/>
       <g transform={framing.transform}>
@@ -39,18 +39,17 @@ fn lead(event: PointerEvent) { game.lead_to(framing.point_under(event)) }
 // it's down, and steps when it's lifted. Sliding it off the slab first calls the step off.
 fn press(event: PointerEvent) {
   lead(event)
-  if not event.touch and event.button == 0 { game.start_walking() }
+  if not event.touch and event.button == 0 { game.hold(:mouse_button) }
 }
 
 fn release(event: PointerEvent) {
   is_on_slab = 0.0 <= event.x <= event.width and 0.0 <= event.y <= event.height
   if event.touch and is_on_slab and game.lure is not none { game.step() }
-  if event.touch { game.drop_lure() }
-  game.stop_walking()
+  if event.touch { game.drop_lure() } else { game.let_go(:mouse_button) }
 }
 
-fn abandon() {
-  game.stop_walking()
+fn abandon(event: PointerEvent) {
+  if not event.touch { game.let_go(:mouse_button) }
   game.drop_lure()
 }
 
