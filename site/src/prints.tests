@@ -1,7 +1,10 @@
 import test_tabs { BrowserTab, css }
 
 import ./collection { Exhibit }
-import ./playing { open_page }
+import ./gait { Move, Pose }
+import ./link
+import ./playing { dance, open_page, tally }
+import ./run { Run }
 
 with test_tabs
 
@@ -38,5 +41,18 @@ test "a thumbnail's prints are drawn in that order too" {
   expect tab.count(css(".current .mark")) == prints.size
   for i, print in prints {
     expect mark_at(tab, i + 1) == "{transform_of(print)} scale(1.4)"
+  }
+}
+
+// The second lap is 2 cm to the left of the first, as it can be in any dance from the mud.
+test "the prints of a first lap, once they're lit, don't hide those of a second" {
+  moves = List.filled_by(12, i => Move { pace: if i == 6 { 118 } else { 120 }, turn: 60 })
+  slab = Run.record(Pose { x: 500, y: 250, heading: 0 }, moves)
+  tab = open_page("/?slab={link.encode(slab)}")
+  dance(tab, moves[..6])
+  expect tally(tab) == "6 of 12 prints lit, 0 stray steps"
+  for i, print in slab.prints()[6..].sorted_by(print => print.x) {
+    expect fossil_at(tab, i + 7) == transform_of(print)
+    expect tab.count(css(".lit:nth-of-type({i + 1})")) == 1
   }
 }
