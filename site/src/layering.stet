@@ -1,5 +1,6 @@
 // The order that a slab's prints are drawn in. It goes only by how they lie, so that the way they
 // overlap gives no hint of the dance.
+import ./attempt { Attempt }
 import ./gait { Print }
 
 // Prints go from left to right, and then from top to bottom. No two that differ share a rank.
@@ -16,6 +17,24 @@ pub fn drawing_order(prints: [Print]) -> List<Int> {
   }
 
   List.filled_by(prints.size, i => i).sorted_by(i => rank(prints[i]))
+}
+
+// The order during a walk. A lit print never covers a dark one, which the player has yet to find.
+pub fn layers(attempt: Attempt) -> List<Int> {
+  spec steps = attempt.slab.steps
+  claim is_permutation(result, range_list(0, steps.size))
+  claim every at in result { 0 <= at < steps.size }
+  claim every later in 0..result.size {
+    every earlier in 0..later {
+      if attempt.is_lit(result[earlier]) == attempt.is_lit(result[later]) {
+        lies_under(steps[result[earlier]].print, steps[result[later]].print)
+      } else {
+        attempt.is_lit(result[earlier])
+      }
+    }
+  }
+
+  drawing_order(attempt.slab.prints())
 }
 
 spec fn lies_under(a: Print, b: Print) -> Bool {

@@ -2,13 +2,13 @@
 import ./attempt { Attempt }
 import ./drawing { placed_on }
 import ./gait { Print }
-import ./layering { drawing_order }
+import ./layering { layers }
 
 // A right foot. The small spur is on the inside, which tells the two feet apart without color.
 pub const foot_shape = "M-19 0C-19-4-16-6-13-7L-14-17-7-9C0-12 8-18 18-19C13-12 6-9 3-5C12-6 21-4 29 0C21 4 12 6 3 5C7 9 15 13 20 21C8 20-2 13-10 9C-15 8-19 5-19 0Z"
 
 pub view Fossils(attempt: Attempt) {
-  live order = drawing_order(attempt.slab.prints())
+  live order = layers(attempt)
 
   for i in @order {
     <Fossil print={attempt.slab.steps[i].print} is_lit={attempt.is_lit(i)}/>
