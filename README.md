@@ -46,7 +46,7 @@ These are **proved**, for every slab and every walk.
 - If a footfall fits any dark prints, it claims the nearest of them, and the earlier of two that are as near. The claims measure that distance for themselves.
 - The tally is the number of lit prints, and reaches the total just when the slab is matched. Every other step is a stray.
 - The coach finds that a step fits just when it would light a print. Otherwise the reason that it picks is the right one.
-- The order for drawing prints has each of them once, and goes only by their places, angles and sides, so it says nothing of the dance.
+- The order for drawing prints has each of them once, and goes only by their places, angles and sides, so it says nothing of the dance. During a walk the lit prints go beneath the dark ones, so they never hide one that's left.
 
 *Playing* (rehearsal, steering, performance, progress)
 

@@ -34,7 +34,8 @@ pub fn layers(attempt: Attempt) -> List<Int> {
     }
   }
 
-  drawing_order(attempt.slab.prints())
+  order = drawing_order(attempt.slab.prints())
+  order.filter(i => attempt.is_lit(i)) + order.filter(i => not attempt.is_lit(i))
 }
 
 spec fn lies_under(a: Print, b: Print) -> Bool {

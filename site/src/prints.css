@@ -4,8 +4,8 @@ stop { stop-color: var(--glow) }
 .scuff { fill: var(--bone); opacity: 0.22 }
 .lip { stroke: #c9b699; stroke-width: 3; opacity: 0.55 }
 .shade { stroke: #150f0c; stroke-width: 3; opacity: 0.8 }
-.hollow { fill: var(--stain); stroke: var(--stain); stroke-width: 1.5; transition: fill 0.25s }
-.lit .hollow { fill: var(--glow); stroke: #fff9 }
+.hollow { fill: var(--stain); stroke: var(--stain); stroke-width: 1.5 }
+.lit .hollow { fill: var(--glow); stroke: #fff9; animation: light 0.25s }
 .left .halo { fill: url(#left-glow) }
 .right .halo { fill: url(#right-glow) }
 
@@ -22,4 +22,5 @@ stop { stop-color: var(--glow) }
   .ripple { animation: ripple 0.8s ease-out }
 }
 
+@keyframes light { from { fill: var(--stain) } }
 @keyframes ripple { from { opacity: 1; transform: scale(0.2) } }

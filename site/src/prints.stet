@@ -10,7 +10,8 @@ pub const foot_shape = "M-19 0C-19-4-16-6-13-7L-14-17-7-9C0-12 8-18 18-19C13-12 
 pub view Fossils(attempt: Attempt) {
   live order = layers(attempt)
 
-  for i in @order {
+  // A print that lights is drawn afresh. Moving it could move others, and replay their ripples.
+  for i in @order key (i, attempt.is_lit(i)) {
     <Fossil print={attempt.slab.steps[i].print} is_lit={attempt.is_lit(i)}/>
   }
 }
