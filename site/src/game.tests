@@ -123,3 +123,13 @@ test "after any gesture, the animal walks on just if Space or the mouse is still
     expect (tab.texts(css("aside > [role=status]")) != steps_so_far) == (held.space or held.button)
   }
 }
+
+test "an animal that starts outside the margin walks in from where it stands" {
+  // This starts at (70, 70), and heads for the middle at 100 cm a step.
+  tab = open_page("/?slab=00460046002d6478647864786478")
+  tab.type("Pace", "100")
+  tab.click("Step")
+  expect transform(tab, ".pelvis") == "translate(70.0 70.0) rotate(45.0)"
+  wait(1100ms)
+  expect transform(tab, ".pelvis") == "translate(141.0 141.0) rotate(45.0)"
+}
