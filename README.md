@@ -61,7 +61,7 @@ The proofs stop at the walking model's geometry, of which they know little but t
 
 - Strides are longer at speed, and the outer foot crosses over in turns of more than 50°. The middle of each foot stays on the stone, both where the animal first stands and wherever it steps.
 - The pointer, the keys and the sliders ask for the right moves, and the animal walks on just while Space or the mouse is held. The outline and the advice are for the next step, even while a foot is in the air, and the foot lands where the outline was.
-- The page draws the prints where they lie and in the order above, in the thumbnails too. It shows the tally, the advice's words, and the animal where it has walked to.
+- The page draws the prints where they lie and in the order above, in the thumbnails too. It shows the tally, the advice's words, and the animal where it has walked to, with no jumps on the way.
 - The performance begins when the last print lights, and the animal dances it with its tail swinging. A `tested claim` in game.stet checks the first of those after every event of every page test.
 - The award that was earned is the one that's recorded, for the right exhibit, and it outlasts a reload and another tab's save.
 - The dance in the mud outlasts a reload, Back, a visit to a slab, a closed tab and another tab's dancing. Only that kept moves are put back as they were is proved (`Rehearsal.in_mud`).

@@ -72,12 +72,17 @@ pub fn Pose.during(self, move: Move, part: F64) -> Place {
   from = @place()
   turn = F64(move.turn) * part
   free = from.point + toward(from.angle + turn / 2.0) * (F64(move.pace) * part)
-  point = Point {
-    x: free.x.clamp(F64(margin), F64(slab_width - margin)),
-    y: free.y.clamp(F64(margin), F64(slab_height - margin)),
-  }
 
-  Place { point, angle: from.angle + turn }
+  // Hips that start outside the margin take the whole step to come inside it.
+  outside = from.point - within_margin(from.point)
+  Place { point: within_margin(free) + outside * (1.0 - part), angle: from.angle + turn }
+}
+
+fn within_margin(point: Point) -> Point {
+  Point {
+    x: point.x.clamp(F64(margin), F64(slab_width - margin)),
+    y: point.y.clamp(F64(margin), F64(slab_height - margin)),
+  }
 }
 
 pub fn Pose.after(self, move: Move) -> Pose {
