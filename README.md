@@ -19,7 +19,7 @@ You choose a pace and a turn for each step, and a dotted outline shows where the
 | Keys | The arrows | Space, or hold it. Z steps back, and R starts over |
 | Panel | The two sliders | The Step button |
 
-- Prints can be lit in any order. The performance is the dance that made the slab.
+- Prints can be lit in any order. The performance is the dance that made the slab, and **Speeds and turns** lists its moves.
 - A step is settled once it begins, and you can aim the next while the foot is in the air.
 - Matching a slab earns one star, leaving no stray step two, and never stopping as well three. The browser keeps your best on each of the collection's eight slabs, but not a walk across a slab that's half done.
 - **Slabs** also digs up new dances. **Make your own** gives you wet mud to dance in, for 4 to 40 steps, and turns it into a slab that you can send as a link.

@@ -18,4 +18,7 @@ h3 { margin: 0 0 0.5rem; font: italic 1.4rem var(--font-heading); color: var(--a
 .score .danced { opacity: 1 }
 .score svg { display: block }
 
+.moves { columns: 2; gap: 0; margin: 0.5rem 0 0; padding: 0; font-size: 0.8rem }
+.moves li { margin: 0 0 0 1.8em; white-space: nowrap }
+
 .encore { display: grid; grid-template-columns: 1fr 1fr; gap: 0.5rem }

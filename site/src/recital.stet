@@ -61,15 +61,23 @@ pub view Program(show: Performance, award: Award) {
       </li>
     }
   </ol>
+  <details>
+    <summary>"Speeds and turns"</summary>
+    <ol class="moves">
+      for i, step in show.slab.steps key i { <li>{describe(step.move)}</li> }
+    </ol>
+  </details>
   <div class="encore">
     <button on.click={game.perform()}><Icon name={icons.play}/>"Watch again"</button>
     <button on.click={game.start_over()}><Icon name={icons.rotate_ccw}/>"Try again"</button>
   </div>
 }
 
+fn describe(move: Move) -> Text { "{move.pace} cm, {describe_turn(move.turn)}" }
+
 // An arrow that's as long as a move's pace, and as bent as its turn.
 view Glyph(move: Move) {
-  live label = "{move.pace} cm, {describe_turn(move.turn)}"
+  live label = describe(move)
   length = 7.0 + F64(move.pace) / 7.0
   half = toward(F64(move.turn) / 2.0 - 90.0) * (length / 2.0)
   bend = Point { x: 0.0, y: -length * 0.6 } - half

@@ -78,9 +78,9 @@ test "the tail swings to both sides during the performance" {
 test "the recovered speeds and turns can be read with the keys alone" {
   tab = open_page()
   dance(tab, stroll)
-  expect not tab.is_visible("80 cm, 30° right")
+  expect not tab.is_visible(css("li", text: "80 cm, 30° right"))
   tab.press_in("Speeds and turns", "space")
-  expect tab.is_visible("80 cm, 30° right")
+  expect tab.is_visible(css("li", text: "80 cm, 30° right"))
   expect tab.texts(css("details li"))
     == [
       "straight", "straight", "15° right", "30° right", "15° right", "30° left", "30° left",
