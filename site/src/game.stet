@@ -81,8 +81,8 @@ pub fn start_over() {
 }
 
 pub fn perform() {
-  attempt = @rehearsal.landed
-  if attempt.is_matched() { @show = Performance(attempt) }
+  played = @rehearsal
+  if played.award() is not none { @show = Performance(played.landed) }
 }
 
 task follow_address {

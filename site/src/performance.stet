@@ -25,7 +25,7 @@ pub type Performance {
 
 // It's the dance that made the slab, whatever walk lit the prints, and nobody sees it any sooner.
 pub fn Performance.new(attempt: Attempt) -> Performance {
-  proved require attempt.is_matched()
+  proved require attempt.is_matched() and not attempt.slab.is_empty()
   claim result.slab == attempt.slab and result.steps_done() == 0
 
   Performance { slab: attempt.slab }
@@ -46,6 +46,8 @@ pub fn Performance.figure(self) -> List<Point> {
 // Returns whether a foot landed.
 pub fn Performance.advance(edit self, seconds: F64) -> Bool {
   claim @slab == old @slab
+  claim identical(@beat, old @beat + seconds / seconds_a_beat)
+  claim result == (@steps_done() > (old self).steps_done())
 
   done_before = @steps_done()
   beats = seconds / seconds_a_beat

@@ -94,6 +94,9 @@ pub fn Rehearsal.advance(edit self, beats: F64, onward: Move?) -> Bool {
   claim @landed.claimed.size == old @landed.claimed.size + Int(result)
   claim if result { not (@part_of_step < 0.0) }
 
+  // A foot in the air keeps the time that has gone by, so it can't hang there.
+  claim if is_walking and not result { identical(@part_of_step, old @part_of_step + beats) }
+
   // No step that was asked for is lost, and the animal makes up none of its own.
   claim (old @planned).leads_to(@planned)
   claim every i in old @planned.claimed.size..@planned.claimed.size {
