@@ -16,7 +16,7 @@ You choose a pace and a turn for each step, and a dotted outline shows where the
 |-|-|-|
 | Mouse | Point ahead of the animal. Farther is faster | Click, or hold to keep walking |
 | Touch | Drag | Lift your finger |
-| Keys | The arrows | Space, or hold it. Z steps back, and R starts over |
+| Keys | The arrows. On a slider, Shift and an arrow go by 1 | Space, or hold it. Z steps back, and R starts over |
 | Panel | The two sliders | The Step button |
 
 - Prints can be lit in any order. The performance is the dance that made the slab, and **Speeds and turns** lists its moves.

@@ -25,6 +25,14 @@ test "an arrow key goes one notch, even when a slider has the focus" {
   expect readings(tab) == "60 cm, 15° left"
 }
 
+// The notches can't match every slab that was danced with a mouse, without a stray step.
+test "with Shift, an arrow key moves a slider by one" {
+  tab = open_page()
+  tab.press_in("Pace", "shift+up")
+  tab.press_in("Turn", "shift+left")
+  expect readings(tab) == "61 cm, 1° left"
+}
+
 type Screen = walk | mud | gallery | help | performance
 
 test "on every screen, whatever a tooltip says can be reached by the keys" {

@@ -34,7 +34,10 @@ pub view Help(on.close) {
         "A print lights when the proper foot lands within {reach} cm and {twist}° of it. If no print "
         "is in reach, step back and try another way."
       </p>
-      <p>"Space takes a step, and holding it keeps the animal walking."</p>
+      <p>
+        "Space takes a step, and holding it keeps the animal walking. For a finer aim, Tab to a "
+        "slider, and hold Shift with the arrows."
+      </p>
       <shortcuts.Sheet commands={keyboard.commands}/>
       <button class="primary" on.click={on.close()}>"Back to the slab"</button>
     </div>
