@@ -8,6 +8,16 @@ It's written in Stet, whose pages are experimental, and has only been tried in C
     stet test
     stet prove
 
+## Open questions
+
+The spec doesn't settle these.
+
+- **Should the edge refuse a step?** Today the hips slide along a margin 120 cm inside it, so an animal that faces the edge treads in place at any pace, and its prints pile up. Refusing such steps would break the links that hold them.
+- **Should Start over ask first in the mud?** Today it, or R, wipes the dance for good.
+- **Should a half-done walk across a slab be kept?** Today a reload, or a visit to another slab, begins it afresh. It could be kept as the mud is.
+- **Should a link carry a checksum?** Today one that's cut off just between two moves opens as a shorter slab, with no warning. Old links would still have to open.
+- **Should a second finger be ignored?** Today each finger that aims and lifts takes a step, so a pinch or a resting thumb can leave strays.
+
 ## Playing
 
 You choose a pace and a turn for each step, and a dotted outline shows where the foot will land. Left feet are amber, and right feet are teal.
@@ -54,17 +64,18 @@ These are **proved**, for every slab and every walk.
 - A step that's asked for is taken, unless one is waiting already, the steps so far match the slab, or the mud is full. What lands is what was planned, and lights the same prints. Asking, landing and stepping back never panic.
 - Stepping back calls off the steps that haven't landed, or else undoes just the last one that has. It counts as a stop, unless it goes back to the start.
 - A match earns one star if any step strayed, two if the animal stopped, and otherwise three. Recording an award keeps the better of it and the old one, and changes no other slab's.
-- A performance can only be made from an attempt that matches its slab, and it holds that slab's recorded dance.
+- A performance can only be made from an attempt that matches its slab, never from the mud, and it holds that slab's recorded dance.
+- Mud that's rebuilt from a list of moves holds just those, up to 40. Saving and loading the list is only tested.
 - A nudge goes to the next notch of the pace or the turn, and leaves the other alone.
 
 The proofs stop at the walking model's geometry, of which they know little but that the same move from the same pose gives the same print. They also stop at the page: no claim says which values its handlers and views pass to the rules, or what's drawn. So these are **only tested**:
 
-- Strides are longer at speed, and the outer foot crosses over in turns of more than 50°. The middle of each foot stays on the stone, both where the animal first stands and wherever it steps.
+- Away from the edge, strides are longer at speed, and the outer foot crosses over in turns of more than 50°. The middle of each foot stays on the stone, both where the animal first stands and wherever it steps.
 - The pointer, the keys and the sliders ask for the right moves, and the animal walks on just while Space or the mouse is held. The outline and the advice are for the next step, even while a foot is in the air, and the foot lands where the outline was.
 - The page draws the prints where they lie and in the order above, in the thumbnails too. It shows the tally, the advice's words, and the animal where it has walked to, with no jumps on the way.
-- The performance begins when the last print lights, and the animal dances it with its tail swinging. A `tested claim` in game.stet checks the first of those after every event of every page test.
+- The performance begins when the last print lights, and the animal dances it to the end with its tail swinging. A `tested claim` in game.stet checks the first of those after every event of every page test.
 - The award that was earned is the one that's recorded, for the right exhibit, and it outlasts a reload and another tab's save.
-- The dance in the mud outlasts a reload, Back, a visit to a slab, a closed tab and another tab's dancing. Only that kept moves are put back as they were is proved (`Rehearsal.in_mud`).
+- The dance in the mud outlasts a reload, Back, a visit to a slab, a closed tab and another tab's dancing.
 - The exhibits and the dances that are dug up are readable, and keep clear of the edge.
 
 model.tests also plays whole games against a slow model of these rules.
