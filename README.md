@@ -75,7 +75,7 @@ The proofs stop at the walking model's geometry, of which they know little but t
 - The page draws the prints where they lie and in the order above, in the thumbnails too. It shows the tally, the advice's words, and the animal where it has walked to, with no jumps on the way.
 - The performance begins when the last print lights, and the animal dances it to the end with its tail swinging. A `tested claim` in game.stet checks the first of those after every event of every page test.
 - The award that was earned is the one that's recorded, for the right exhibit, and it outlasts a reload and another tab's save.
-- The dance in the mud outlasts a reload, Back, a visit to a slab, a closed tab and another tab's dancing.
+- The dance in the mud outlasts a reload, Back, a visit to a slab and another tab's dancing. It outlasts its own tab's closing only if it's the one that was changed last.
 - The exhibits and the dances that are dug up are readable, and keep clear of the edge.
 
 model.tests also plays whole games against a slow model of these rules.

@@ -100,3 +100,20 @@ test "a saved dance that's been tampered with gives empty mud, or no more than f
   tab.click("Make your own")
   expect tab.count(css(".fossil")) == steps
 }
+
+test "the mud is saved when it changes, and not on every frame" {
+  tab = open_page("/?slab=mud")
+  tab.click("Step")
+  expect tab.stored(:session, "mud") == `[{"pace":60,"turn":0}]`
+  tab.store(:session, "mud", none, is_heard: false)
+  wait(2s)
+  expect tab.stored(:session, "mud") is none
+}
+
+test "with no room to save it, a dance still lasts as long as the page does" {
+  tab = open_page("/?slab=mud")
+  tab.set_storage_full(true)
+  dance(tab, twirl)
+  expect_dance(tab, twirl)
+  expect tab.count(css(".fossil")) == 4
+}
