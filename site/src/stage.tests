@@ -43,6 +43,23 @@ test "a touch that's interrupted, or slid off the slab, takes no step" {
   expect tab.is_disabled("Step back")
 }
 
+test "a second finger calls the step off, whichever lifts first, and the next touch is as usual" {
+  tab = open_page()
+  tab.finger_down(css(".scene"), bait.x, bait.y, finger: 1)
+  tab.finger_down(css(".scene"), 700.0, 600.0, finger: 2)
+  (lifted, left, at) = each((2, 1, bait), (1, 2, Point { x: 700.0, y: 600.0 }))
+  tab.finger_up(finger: lifted)
+  tab.finger_move(css(".scene"), at.x + 4.0, at.y, finger: left)
+  tab.finger_up(finger: left)
+  wait(2500ms)
+  expect tally(tab) == "0 of 8 prints lit, 0 stray steps"
+
+  tab.finger_down(css(".scene"), bait.x, bait.y)
+  tab.finger_up()
+  wait(1500ms)
+  expect tally(tab) == "1 of 8 prints lit, 0 stray steps"
+}
+
 test "on a phone the slab stands on end, fits the screen, and follows a finger" {
   tab = open_page()
   tab.resize(390, 800)
