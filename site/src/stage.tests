@@ -1,3 +1,4 @@
+import random
 import test_tabs { css, wait }
 
 import ./collection { Exhibit }
@@ -58,6 +59,37 @@ test "a second finger calls the step off, whichever lifts first, and the next to
   tab.finger_up()
   wait(1500ms)
   expect tally(tab) == "1 of 8 prints lit, 0 stray steps"
+}
+
+test "however fingers come and go, only one that has had the slab to itself aims or steps" {
+  set_time_limit(120s)
+  var rng = random.new(each(0..4))
+  tab = open_page("/?slab=mud")
+  var down = List<Int>(), has_had_company = false
+  for _ in 0..40 {
+    (finger, x, y) = (1 + rng.below(3), 320.0 + rng.float() * 200.0, 250.0 + rng.float() * 280.0)
+    aimed = readings(tab)
+    var should_step = false, should_aim = false
+    if not down.is_empty() and rng.chance(0.1) {
+      tab.cancel_touch()
+      down.clear()
+    } else if not down.is_empty() and rng.chance(0.5) {
+      tab.finger_up(finger: down.remove(rng.below(down.size)))
+      should_step = not has_had_company
+    } else if down.has(finger) {
+      tab.finger_move(css(".scene"), x, y, finger: finger)
+      should_aim = not has_had_company
+    } else {
+      tab.finger_down(css(".scene"), x, y, finger: finger)
+      has_had_company = not down.is_empty()
+      should_aim = not has_had_company
+      down.push(finger)
+    }
+
+    expect tab.is_enabled("Step back") == should_step
+    expect tab.count(css(".dragonfly")) == Int(should_aim)
+    if should_step { tab.press("z") } else { expect (readings(tab) != aimed) == should_aim }
+  }
 }
 
 test "on a phone the slab stands on end, fits the screen, and follows a finger" {
