@@ -16,7 +16,6 @@ The spec doesn't settle these.
 - **Should Start over ask first in the mud?** Today it, or R, wipes the dance for good.
 - **Should a half-done walk across a slab be kept?** Today a reload, or a visit to another slab, begins it afresh. It could be kept as the mud is.
 - **Should a link carry a checksum?** Today one that's cut off just between two moves opens as a shorter slab, with no warning. Old links would still have to open.
-- **Should a second finger be ignored?** Today each finger that aims and lifts takes a step, so a pinch or a resting thumb can leave strays.
 
 ## Playing
 
@@ -31,6 +30,7 @@ You choose a pace and a turn for each step, and a dotted outline shows where the
 
 - Prints can be lit in any order. The performance is the dance that made the slab, and **Speeds and turns** lists its moves.
 - A step is settled once it begins, and you can aim the next while the foot is in the air.
+- Once two fingers are on the slab together, the step is called off, and no finger aims or steps until all have lifted. Steps that were already asked for go ahead. The next touch works as usual, also after an interrupted one.
 - Matching a slab earns one star, leaving no stray step two, and never stopping as well three. The browser keeps your best on each of the collection's eight slabs, but not a walk across a slab that's half done.
 - **Slabs** also digs up new dances. **Make your own** gives you wet mud to dance in, for 4 to 40 steps, and turns it into a slab that you can send as a link.
 - The mud keeps its dance until you start over, even once it's been turned to stone. Each tab has its own, and a new tab begins with the one that was changed last.
@@ -58,7 +58,7 @@ These are **proved**, for every slab and every walk.
 - The coach finds that a step fits just when it would light a print. Otherwise the reason that it picks is the right one.
 - The order for drawing prints has each of them once, and goes only by their places, angles and sides, so it says nothing of the dance. During a walk the lit prints go beneath the dark ones, so they never hide one that's left.
 
-*Playing* (rehearsal, steering, performance, progress)
+*Playing* (rehearsal, steering, touch, performance, progress)
 
 - Every slab can be matched. Its recorded moves light every print, with no stray step, however the frames fall and whatever was tried and taken back (`recorded_moves_match`). Asking for each before the last one lands earns three stars (`play_through`).
 - A step that's asked for is taken, unless one is waiting already, the steps so far match the slab, or the mud is full. What lands is what was planned, and lights the same prints. Asking, landing and stepping back never panic.
@@ -67,6 +67,7 @@ These are **proved**, for every slab and every walk.
 - A performance can only be made from an attempt that matches its slab, never from the mud, and it holds that slab's recorded dance.
 - Mud that's rebuilt from a list of moves holds just those, up to 40. Saving and loading the list is only tested.
 - A nudge goes to the next notch of the pace or the turn, and leaves the other alone.
+- Of the fingers that the page reports, one steers just while it's alone, and no two have been down together since the slab was last clear. Reporting them, and stepping only for the one that steers, are only tested.
 
 The proofs stop at the walking model's geometry, of which they know little but that the same move from the same pose gives the same print. They also stop at the page: no claim says which values its handlers and views pass to the rules, or what's drawn. So these are **only tested**:
 
@@ -90,7 +91,7 @@ It's all in site/src.
 
 | | Files |
 |-|-|
-| The rules | gait, run, matching, attempt, rehearsal, steering, coach, layering, geometry |
+| The rules | gait, run, matching, attempt, rehearsal, steering, touch, coach, layering, geometry |
 | Slabs | collection, quarry, link, venue |
 | The animal's motion | posture, performance |
 | State and input | game, progress, mud, keyboard, framing, sound |

@@ -1,4 +1,6 @@
 // The slab with everything on it, and the pointer that leads the animal across it.
+import browser
+
 import ./coach { judge }
 import ./dinosaur { Dinosaur }
 import ./drawing { curve, placed, placed_on }
@@ -10,6 +12,9 @@ import ./posture { Posture }
 import ./prints { Fossil, Fossils, Glows, Scuffs, foot_shape }
 import ./recital { Dance }
 import ./stone { Stone }
+import ./touch { Touch }
+
+var touch = Touch()
 
 pub view Stage() {
   <div class="stage" class.dusk={game.show is not none}>
@@ -33,23 +38,40 @@ pub view Stage() {
   </div>
 }
 
-fn lead(event: PointerEvent) { game.lead_to(framing.point_under(event)) }
+fn lead(event: PointerEvent) {
+  if not event.touch or @touch.is_steered_by(event.id) { game.lead_to(framing.point_under(event)) }
+}
 
 // A mouse aims by hovering, and steps when it's pressed. A finger can't hover, so it aims while
-// it's down, and steps when it's lifted. Sliding it off the slab first calls the step off.
+// it's down, and steps when it's lifted. Sliding it off the slab first calls the step off, and so
+// does a second finger.
 fn press(event: PointerEvent) {
+  if event.touch {
+    // A lift that was never reported mustn't call off every touch after it.
+    if is_only_finger(event) { @touch = Touch() }
+    @touch.put_down(event.id)
+    game.drop_lure()
+  }
+
   lead(event)
   if not event.touch and event.button == 0 { game.hold(:mouse_button) }
 }
 
+// Whether no other finger was anywhere on the screen when this one came down.
+fn is_only_finger(event: PointerEvent) -> Bool {
+  browser.event_of(event.handle)?.as<browser.PointerEvent>()?.is_primary == true
+}
+
 fn release(event: PointerEvent) {
+  if not event.touch { return game.let_go(:mouse_button) }
+
   is_on_slab = 0.0 <= event.x <= event.width and 0.0 <= event.y <= event.height
-  if event.touch and is_on_slab and game.lure is not none { game.step() }
-  if event.touch { game.drop_lure() } else { game.let_go(:mouse_button) }
+  if @touch.is_steered_by(event.id) and is_on_slab and game.lure is not none { game.step() }
+  abandon(event)
 }
 
 fn abandon(event: PointerEvent) {
-  if not event.touch { game.let_go(:mouse_button) }
+  if event.touch { @touch.lift(event.id) } else { game.let_go(:mouse_button) }
   game.drop_lure()
 }
 

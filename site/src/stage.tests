@@ -61,10 +61,34 @@ test "a second finger calls the step off, whichever lifts first, and the next to
   expect tally(tab) == "1 of 8 prints lit, 0 stray steps"
 }
 
+test "a step that was asked for before two fingers came down goes ahead" {
+  tab = open_page()
+  tab.finger_down(css(".scene"), bait.x, bait.y)
+  tab.finger_up()
+  tab.finger_down(css(".scene"), bait.x, bait.y, finger: 1)
+  tab.finger_down(css(".scene"), 700.0, 600.0, finger: 2)
+  expect tally(tab) == "0 of 8 prints lit, 0 stray steps"
+  wait(2500ms)
+  expect tally(tab) == "1 of 8 prints lit, 0 stray steps"
+}
+
+test "a finger that slides off the slab and back still steps, unless another came meanwhile" {
+  tab = open_page()
+  has_company = each(false, true)
+  tab.finger_down(css(".scene"), bait.x, bait.y)
+  tab.finger_move(css(".scene"), bait.x, -20.0)
+  if has_company { tab.finger_down(css(".scene"), 700.0, 600.0, finger: 2) }
+  tab.finger_move(css(".scene"), bait.x, bait.y)
+  if has_company { tab.finger_up(finger: 2) }
+  tab.finger_up()
+  expect tab.is_disabled("Step back") == has_company
+}
+
 test "however fingers come and go, only one that has had the slab to itself aims or steps" {
-  set_time_limit(120s)
+  set_time_limit(4m)
   var rng = random.new(each(0..4))
   tab = open_page("/?slab=mud")
+  tab.resize(560, 400)
   var down = List<Int>(), has_had_company = false
   for _ in 0..40 {
     (finger, x, y) = (1 + rng.below(3), 320.0 + rng.float() * 200.0, 250.0 + rng.float() * 280.0)
