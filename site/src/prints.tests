@@ -1,4 +1,4 @@
-import test_tabs { BrowserTab, css }
+import test_tabs { BrowserTab, css, wait }
 
 import ./collection { Exhibit }
 import ./gait { Move, Pose }
@@ -55,4 +55,42 @@ test "the prints of a first lap, once they're lit, don't hide those of a second"
     expect fossil_at(tab, i + 7) == transform_of(print)
     expect tab.count(css(".lit:nth-of-type({i + 1})")) == 1
   }
+}
+
+// Each number that shows, with the place of its middle, in order of their words.
+fn numbers(tab: BrowserTab) -> List<Text> {
+  words = tab.texts(css(".pile text"))
+  List
+    .filled_by(words.size, i => {
+      transform = tab.attribute(css(".pile:nth-of-type({i + 1}) text"), "transform")
+      "{words[i]} at {(transform else panic("no transform")).cut(')').0.replace("translate(", "")}"
+    })
+    .sorted()
+}
+
+const straight_on = [Move { pace: 60, turn: 0 }; 40]
+
+test "the prints that pile up at the edge are counted, in the mud and on its stone" {
+  set_time_limit(120s)
+  tab = open_page("/?slab=mud")
+  dance(tab, straight_on)
+  expect numbers(tab) == ["×14 at 1010.0 366.0", "×15 at 1010.0 414.0"]
+  tab.click("Turn it to stone")
+  expect numbers(tab) == ["×14 at 1010.0 366.0", "×15 at 1010.0 414.0"]
+
+  dance(tab, straight_on[..13])
+  expect numbers(tab) == ["×13 at 1010.0 366.0", "×14 at 1010.0 414.0"]
+  dance(tab, straight_on[13..38])
+  expect numbers(tab) == []
+  tab.click("Step back")
+  expect numbers(tab) == ["×2 at 1010.0 414.0"]
+}
+
+test "prints that are 10 cm apart make a chain, until its middle lights, and 11 cm is too far" {
+  tab = open_page("/?slab=03d4018600003c781478507850786478")
+  expect numbers(tab) == ["×3 at 1020.0 366.0"]
+  dance(tab, [Move { pace: 80, turn: 0 }])
+  expect tally(tab) == "1 of 5 prints lit, 0 stray steps" and numbers(tab) == []
+  tab.visit("/?slab=03d4018600003c781478527850786878")
+  expect tab.count(css(".fossil")) == 5 and numbers(tab) == []
 }
