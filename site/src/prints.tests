@@ -1,7 +1,9 @@
+import random
 import test_tabs { BrowserTab, css, wait }
 
+import ./attempt { Attempt }
 import ./collection { Exhibit }
-import ./gait { Move, Pose }
+import ./gait { Move, Pace, Pose }
 import ./link
 import ./playing { dance, open_page, tally }
 import ./run { Run }
@@ -93,4 +95,48 @@ test "prints that are 10 cm apart make a chain, until its middle lights, and 11 
   expect tally(tab) == "1 of 5 prints lit, 0 stray steps" and numbers(tab) == []
   tab.visit("/?slab=03d4018600003c781478527850786878")
   expect tab.count(css(".fossil")) == 5 and numbers(tab) == []
+}
+
+// A slow model of the piles. Each print begins as a pile of its own, and any near pair joins two.
+fn expected_numbers(dark: [Print]) -> List<Text> {
+  var pile_of = List.filled_by(dark.size, i => i)
+  for i, a in dark {
+    for j, b in dark {
+      if F64(a.x - b.x).hypot(F64(a.y - b.y)) > 10.001 { continue }
+      (kept, merged) = (pile_of[i], pile_of[j])
+      pile_of = pile_of.map(pile => if pile == merged { kept } else { pile })
+    }
+  }
+
+  sizes = List.filled_by(dark.size, i => pile_of.count(pile => pile == i))
+  sizes.filter(size => size > 1).map(size => "×{size}").sorted()
+}
+
+test "on any slab, every dark print that lies on another is counted, after any steps" {
+  set_time_limit(120s)
+  var rng = random.new(each(0..12))
+
+  // Treading in a corner leaves piles and chains of both feet, at all angles.
+  moves = List.filled_by(4 + rng.below(37), _ => {
+    Move { pace: Pace(20 + rng.below(60)), turn: rng.below(41) - 20 }
+  })
+
+  slab = Run.record(Pose { x: 980, y: 660, heading: 45 }, moves)
+  tab = open_page("/?slab={link.encode(slab)}")
+  var attempt = Attempt(slab)
+  for _ in 0..12 {
+    dark = List.filled_by(moves.size, i => i).filter(i => not attempt.is_lit(i))
+    expect tab.texts(css(".pile text")).sorted()
+      == expected_numbers(dark.map(i => slab.steps[i].print))
+    if dark.size == 1 { break }
+
+    if rng.chance(0.3) {
+      tab.press("z")
+      attempt.step_back()
+    } else {
+      move = moves[rng.below(moves.size)]
+      dance(tab, [move])
+      attempt.step(move)
+    }
+  }
 }
