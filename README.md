@@ -12,7 +12,6 @@ It's written in Stet, whose pages are experimental, and has only been tried in C
 
 The spec doesn't settle these.
 
-- **Should the edge refuse a step?** Today the hips slide along a margin 120 cm inside it, so an animal that faces the edge treads in place at any pace, and its prints pile up. Refusing such steps would break the links that hold them.
 - **Should Start over ask first in the mud?** Today it, or R, wipes the dance for good.
 - **Should a half-done walk across a slab be kept?** Today a reload, or a visit to another slab, begins it afresh. It could be kept as the mud is.
 - **Should a link carry a checksum?** Today one that's cut off just between two moves opens as a shorter slab, with no warning. Old links would still have to open.
@@ -29,6 +28,8 @@ You choose a pace and a turn for each step, and a dotted outline shows where the
 | Panel | The two sliders | The Step button |
 
 - Prints can be lit in any order. The performance is the dance that made the slab, and **Speeds and turns** lists its moves.
+- The edge refuses no step. The hips slide along a margin 120 cm inside it, so an animal that faces it treads in place, and its prints pile up.
+- Two dark prints are in one *pile* if their middles are 10 cm apart or less, whatever their feet and angles, or if a chain of such pairs joins them. Each pile shows how many dark prints it holds, as "×15", upright and above the animal. In the mud, every print that has landed counts. A lone print has no number, and thumbnails and the performance have none.
 - A step is settled once it begins, and you can aim the next while the foot is in the air.
 - Once two fingers are on the slab together, the step is called off, and no finger aims or steps until all have lifted. Steps that were already asked for go ahead. The next touch works as usual, also after an interrupted one.
 - Matching a slab earns one star, leaving no stray step two, and never stopping as well three. The browser keeps your best on each of the collection's eight slabs, but not a walk across a slab that's half done.
@@ -91,7 +92,7 @@ It's all in site/src.
 
 | | Files |
 |-|-|
-| The rules | gait, run, matching, attempt, rehearsal, steering, touch, coach, layering, geometry |
+| The rules | gait, run, matching, attempt, rehearsal, steering, touch, coach, layering, piles, geometry |
 | Slabs | collection, quarry, link, venue |
 | The animal's motion | posture, performance |
 | State and input | game, progress, mud, keyboard, framing, sound |

@@ -84,6 +84,19 @@ pub fn Attempt.lit_count(self) -> Int {
   @claimed.count(fossil => fossil is not none)
 }
 
+// The slab's prints that aren't lit. In the mud, it's all that the walk has made.
+pub fn Attempt.dark_prints(self) -> List<Print> {
+  spec dark = range_list(0, @slab.steps.size).filter(fossil => not @is_lit(fossil))
+  claim result
+    == if @slab.is_empty() { @walk.prints() } else { dark.map(i => @slab.steps[i].print) }
+
+  if @slab.is_empty() { return @walk.prints() }
+  List
+    .filled_by(@slab.steps.size, i => i)
+    .filter(i => not @is_lit(i))
+    .map(i => @slab.steps[i].print)
+}
+
 pub fn Attempt.stray_count(self) -> Int {
   claim result == @walk.steps.size - @lit_count()
   claim (result == 0) == every i in 0..@claimed.size { @claimed[i] is not none }

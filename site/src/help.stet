@@ -4,6 +4,7 @@ import widgets/shortcuts
 
 import ./keyboard
 import ./matching { reach, twist }
+import ./piles { pile_reach }
 
 pub view Instructions() {
   <p class="muted with-mouse">
@@ -33,6 +34,10 @@ pub view Help(on.close) {
       <p>
         "A print lights when the proper foot lands within {reach} cm and {twist}° of it. If no print "
         "is in reach, step back and try another way."
+      </p>
+      <p>
+        "Prints within {pile_reach} cm of each other make a pile. A number such as ×3 says how many "
+        "dark prints a pile holds, and each needs a step of its own."
       </p>
       <p>
         "Space takes a step, and holding it keeps the animal walking. For a finer aim, Tab to a "

@@ -9,6 +9,17 @@ stop { stop-color: var(--glow) }
 .left .halo { fill: url(#left-glow) }
 .right .halo { fill: url(#right-glow) }
 
+.pile text {
+  font: bold 26px var(--font-sans);
+  fill: white;
+  stroke: #150f0c;
+  stroke-width: 0.22em;
+  stroke-linejoin: round;
+  paint-order: stroke;
+  text-anchor: middle;
+  dominant-baseline: central;
+}
+
 .ripple {
   fill: none;
   stroke: var(--glow);

@@ -1,8 +1,11 @@
 // The footprints on a slab.
 import ./attempt { Attempt }
-import ./drawing { placed_on }
+import ./drawing { placed, placed_on }
+import ./framing
 import ./gait { Print }
+import ./geometry { Place }
 import ./layering { layers }
+import ./piles { middle, piles }
 
 // A right foot. The small spur is on the inside, which tells the two feet apart without color.
 pub const foot_shape = "M-19 0C-19-4-16-6-13-7L-14-17-7-9C0-12 8-18 18-19C13-12 6-9 3-5C12-6 21-4 29 0C21 4 12 6 3 5C7 9 15 13 20 21C8 20-2 13-10 9C-15 8-19 5-19 0Z"
@@ -27,6 +30,21 @@ pub view Fossil(print: Print, is_lit: Bool) {
     <path class="lip" d={foot_shape} transform="translate(1.2 2) {@transform}"/>
     <path class="shade" d={foot_shape} transform="translate(-1 -1.6) {@transform}"/>
     <path class="hollow" d={foot_shape} transform={@transform}/>
+  </g>
+}
+
+// Says how many prints each pile holds.
+pub view PileNumbers(prints: [Print]) {
+  live heaped = piles(prints).filter(pile => pile.size > 1)
+
+  <g>
+    for i, pile in @heaped key i {
+      <g class="pile">
+        <text transform={placed(Place { ..middle(pile).place(), angle: framing.upright })}>
+          "×{pile.size}"
+        </text>
+      </g>
+    }
   </g>
 }
 

@@ -5,7 +5,7 @@ import ./attempt { Attempt }
 import ./collection { Exhibit }
 import ./gait { Move, Pace, Pose }
 import ./link
-import ./playing { dance, open_page, tally }
+import ./playing { ask_for, dance, open_page, tally, twirl }
 import ./run { Run }
 
 with test_tabs
@@ -139,4 +139,28 @@ test "on any slab, every dark print that lies on another is counted, after any s
       attempt.step(move)
     }
   }
+}
+
+test "Help explains the numbers, and the thumbnails and the performance have none" {
+  tab = open_page("/?slab=0046004600e18c788c788c788c78")
+  tab.click("Help")
+  expect tab.has_text(css("dialog"), "A number such as ×3 says how many dark prints a pile holds")
+  tab.click("Back to the slab")
+  tab.click("Slabs")
+  expect tab.has_text(css(".scene"), "×2") and not tab.has_text(css("dialog"), "×")
+  tab.click("Close")
+
+  // A performance begins with all of its prints dark.
+  dance(tab, [Move { pace: 140, turn: 0 }; 4])
+  expect tab.is_visible("Dance recovered") and tab.count(css(".lit")) == 0
+  expect not tab.has_text(css(".scene"), "×")
+}
+
+test "in the mud, a print joins its pile when it lands" {
+  tab = open_page("/?slab=mud")
+  dance(tab, twirl)
+  ask_for(tab, twirl[0])
+  expect numbers(tab) == []
+  wait(1100ms)
+  expect tab.texts(css(".pile text")) == ["×2"]
 }

@@ -9,7 +9,7 @@ import ./gait { Pose }
 import ./game
 import ./geometry { Place }
 import ./posture { Posture }
-import ./prints { Fossil, Fossils, Glows, Scuffs, foot_shape }
+import ./prints { Fossil, Fossils, Glows, PileNumbers, Scuffs, foot_shape }
 import ./recital { Dance }
 import ./stone { Stone }
 import ./touch { Touch }
@@ -101,6 +101,9 @@ view Walk() {
   if game.rehearsal.can_go_on() {
     <Aim from={@planned.walk.end()}/>
   }
+
+  // These come last, so that nothing covers them.
+  <PileNumbers prints={@attempt.dark_prints()}/>
 }
 
 // Shows where the next foot would land.

@@ -19,7 +19,10 @@ pub fn Touch.is_steered_by(self, finger: Int) -> Bool {
 }
 
 pub fn Touch.put_down(edit self, finger: Int) {
-  claim every other: Int { @fingers.has(other) == (other == finger or (old @fingers).has(other)) }
+  claim every other: Int {
+    @fingers.has(other) == (other == finger or (old @fingers).has(other))
+  }
+
   claim @is_called_off == (old @is_called_off or @fingers.size > 1)
 
   _ = @fingers.add(finger)
@@ -27,7 +30,9 @@ pub fn Touch.put_down(edit self, finger: Int) {
 }
 
 pub fn Touch.lift(edit self, finger: Int) {
-  claim every other: Int { @fingers.has(other) == (other != finger and (old @fingers).has(other)) }
+  claim every other: Int {
+    @fingers.has(other) == (other != finger and (old @fingers).has(other))
+  }
 
   // A finger that's left behind by another doesn't take over.
   claim @is_called_off == (old @is_called_off and not @fingers.is_empty())
