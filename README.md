@@ -29,7 +29,7 @@ You choose a pace and a turn for each step, and a dotted outline shows where the
 
 - Prints can be lit in any order. The performance is the dance that made the slab, and **Speeds and turns** lists its moves.
 - The edge refuses no step. The hips slide along a margin 120 cm inside it, so an animal that faces it treads in place, and its prints pile up.
-- Two dark prints are in one *pile* if their middles are 10 cm apart or less, whatever their feet and angles, or if a chain of such pairs joins them. Each pile shows how many dark prints it holds, as "×15", upright and above the animal. In the mud, every print that has landed counts. A lone print has no number, and thumbnails and the performance have none.
+- Two dark prints are in one *pile* if their middles are 10 cm apart or less, whatever their feet and angles, or if a chain of such pairs joins them. Each pile shows how many dark prints it holds, as "×15", upright and above the animal. In the mud, every print that has landed counts. A lone print has no number, and thumbnails and the performance have none. A number that would lie on another stands beside its pile, with a line to it.
 - A step is settled once it begins, and you can aim the next while the foot is in the air.
 - Once two fingers are on the slab together, the step is called off, and no finger aims or steps until all have lifted. Steps that were already asked for go ahead. The next touch works as usual, also after an interrupted one.
 - Matching a slab earns one star, leaving no stray step two, and never stopping as well three. The browser keeps your best on each of the collection's eight slabs, but not a walk across a slab that's half done.
@@ -92,7 +92,7 @@ It's all in site/src.
 
 | | Files |
 |-|-|
-| The rules | gait, run, matching, attempt, rehearsal, steering, touch, coach, layering, piles, geometry |
+| The rules | gait, run, matching, attempt, rehearsal, steering, touch, coach, layering, piles, labels, geometry |
 | Slabs | collection, quarry, link, venue |
 | The animal's motion | posture, performance |
 | State and input | game, progress, mud, keyboard, framing, sound |

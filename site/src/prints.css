@@ -9,11 +9,13 @@ stop { stop-color: var(--glow) }
 .left .halo { fill: url(#left-glow) }
 .right .halo { fill: url(#right-glow) }
 
-.pile text {
-  font: bold 26px var(--font-sans);
+.leader { stroke: white; stroke-width: 2; stroke-linecap: round }
+
+.pile {
+  font-weight: bold;
   fill: white;
   stroke: #150f0c;
-  stroke-width: 0.22em;
+  stroke-width: 0.36em;
   stroke-linejoin: round;
   paint-order: stroke;
   text-anchor: middle;

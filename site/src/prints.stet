@@ -3,7 +3,8 @@ import ./attempt { Attempt }
 import ./drawing { placed, placed_on }
 import ./framing
 import ./gait { Print }
-import ./geometry { Place }
+import ./geometry { Place, Point }
+import ./labels { Spot, spots_for }
 import ./layering { layers }
 import ./piles { middle, piles }
 
@@ -33,19 +34,33 @@ pub view Fossil(print: Print, is_lit: Bool) {
   </g>
 }
 
-// Says how many prints each pile holds.
+// Says how many prints each pile holds. A number that has had to move has a line to its pile.
 pub view PileNumbers(prints: [Print]) {
   live heaped = piles(prints).filter(pile => pile.size > 1)
+  live homes = @heaped.map(pile => middle(pile))
+  live spots = spots_for(@homes, framing.text_room)
 
-  <g>
-    for i, pile in @heaped key i {
-      <g class="pile">
-        <text transform={placed(Place { ..middle(pile).place(), angle: framing.upright })}>
-          "×{pile.size}"
-        </text>
-      </g>
+  for i, spot in @spots key i {
+    home = @homes[i]
+    if spot != (Spot { x: home.x, y: home.y }) {
+      <path class="leader" d="M{home.x} {home.y}L{spot.x} {spot.y}"/>
     }
-  </g>
+  }
+  for i, spot in @spots key i {
+    count = "×{@heaped[i].size}"
+    point = Point { x: F64(spot.x), y: F64(spot.y) }
+
+    // With its length given, it keeps to its room in any font.
+    <text
+      class="pile"
+      font-size={framing.font_size}
+      textLength={count.char_count() * framing.font_size * 55 / 100}
+      lengthAdjust="spacingAndGlyphs"
+      transform={placed(Place { point, angle: framing.upright })}
+    >
+      {count}
+    </text>
+  }
 }
 
 // The gradients that a lit print's halo is filled with.

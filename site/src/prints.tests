@@ -61,10 +61,10 @@ test "the prints of a first lap, once they're lit, don't hide those of a second"
 
 // Each number that shows, with the place of its middle, in order of their words.
 fn numbers(tab: BrowserTab) -> List<Text> {
-  words = tab.texts(css(".pile text"))
+  words = tab.texts(css(".pile"))
   List
     .filled_by(words.size, i => {
-      transform = tab.attribute(css(".pile:nth-of-type({i + 1}) text"), "transform")
+      transform = tab.attribute(css(".pile:nth-of-type({i + 1})"), "transform")
       "{words[i]} at {(transform else panic("no transform")).cut(')').0.replace("translate(", "")}"
     })
     .sorted()
@@ -126,8 +126,7 @@ test "on any slab, every dark print that lies on another is counted, after any s
   var attempt = Attempt(slab)
   for _ in 0..12 {
     dark = List.filled_by(moves.size, i => i).filter(i => not attempt.is_lit(i))
-    expect tab.texts(css(".pile text")).sorted()
-      == expected_numbers(dark.map(i => slab.steps[i].print))
+    expect tab.texts(css(".pile")).sorted() == expected_numbers(dark.map(i => slab.steps[i].print))
     if dark.size == 1 { break }
 
     if rng.chance(0.3) {
@@ -162,5 +161,46 @@ test "in the mud, a print joins its pile when it lands" {
   ask_for(tab, twirl[0])
   expect numbers(tab) == []
   wait(1100ms)
-  expect tab.texts(css(".pile text")) == ["×2"]
+  expect tab.texts(css(".pile")) == ["×2"]
+}
+
+// Opens a slab on a desktop's screen, or on a phone's either way up.
+fn open_on_each_screen(code: Str) -> BrowserTab {
+  tab = open_page("/?slab={code}")
+  (width, height) = each((1280, 800), (390, 800), (800, 390))
+  tab.resize(width, height)
+  wait(200ms)
+  tab
+}
+
+fn expect_readable(tab: BrowserTab) {
+  scene = tab.bounding_box(css(".scene"))
+  boxes = tab.bounding_boxes(css(".pile"))
+  for i, box in boxes {
+    expect box.height >= 13.0 and not boxes[..i].any(other => other.overlaps(box))
+    expect scene.x <= box.x and box.x + box.width <= scene.x + scene.width
+    expect scene.y <= box.y and box.y + box.height <= scene.y + scene.height
+  }
+
+  // Each number undoes any turn of the slab, and only other numbers are drawn after it.
+  turn = if tab.attribute(css(".scene > g"), "transform") is none { 0 } else { 90 }
+  expect tab.count(css(".scene > g > .pile[transform$='rotate({turn}.0)']")) == boxes.size
+  expect tab.count(css(".dinosaur ~ .pile")) == boxes.size
+    and tab.count(css(".pile ~ :not(.pile)")) == 0
+}
+
+test "the numbers of piles that are under the animal's feet can be read, on any screen" {
+  tab = open_on_each_screen("0046004600e18c788c788c788c78")
+  expect tab.texts(css(".pile")) == ["×2", "×2"]
+  expect_readable(tab)
+}
+
+test "so can those of piles that are only 11 cm apart" {
+  // At the edge, these paces put the prints at x = 1010, 1021 and 1032.
+  tab = open_on_each_screen(
+    "03d401860000" + "3c78".repeat(24) + "5278".repeat(4) + "6878".repeat(6)
+  )
+  expect tab.texts(css(".pile")) == ["×12", "×12", "×2", "×2", "×3", "×3"]
+  expect tab.count(css(".leader")) >= 4
+  expect_readable(tab)
 }
