@@ -50,3 +50,24 @@ test "a dance in the mud outlasts a reload, and Back returns to it from the ston
   tab.back()
   expect tab.count(css(".fossil")) == 4
 }
+
+test "R and Start over ask before they wipe a dance, and keeping it is the default" {
+  tab = open_page("/?slab=mud")
+  dance(tab, [Move { pace: 60, turn: 0 }; 6])
+  tab.press("r")
+  expect tab.count(css(".fossil")) == 6
+  expect tab.has_text(css("dialog"), "6 steps")
+  tab.press("escape")
+  tab.reload()
+  expect tab.has_text(css("aside"), "6 steps so far")
+
+  tab.press("r")
+  expect tab.is_focused("Keep the dance")
+  tab.press("enter")
+  expect tab.count(css("dialog")) == 0 and tab.has_text(css("aside"), "6 steps so far")
+
+  tab.click("Start over")
+  tab.click("Wipe the mud")
+  tab.reload()
+  expect tab.has_text(css("aside"), "0 steps so far")
+}
