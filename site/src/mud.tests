@@ -117,3 +117,16 @@ test "with no room to save it, a dance still lasts as long as the page does" {
   expect_dance(tab, twirl)
   expect tab.count(css(".fossil")) == 4
 }
+
+test "no one key or button takes more than one step out of the mud" {
+  set_time_limit(120s)
+  tab = open_page("/?slab=mud")
+  tab.store(:session, "mud", "[{[`{"pace":60,"turn":30}`; 6].join(",")}]")
+  tab.reload()
+  keys = "a b c d e f g h i j k l m n o p q r s t u v w x y z enter backspace delete escape"
+  buttons = tab.texts(css("aside button"))
+  input = each(keys.words().list().map(key => Text(key)) + buttons)
+  if buttons.has(input) { tab.click(input) } else { tab.press(input) }
+  tab.visit("/?slab=mud")
+  expect tab.count(css(".fossil")) >= 5
+}
