@@ -12,7 +12,6 @@ It's written in Stet, whose pages are experimental, and has only been tried in C
 
 The spec doesn't settle these.
 
-- **Should Start over ask first in the mud?** Today it, or R, wipes the dance for good.
 - **Should a half-done walk across a slab be kept?** Today a reload, or a visit to another slab, begins it afresh. It could be kept as the mud is.
 - **Should a link carry a checksum?** Today one that's cut off just between two moves opens as a shorter slab, with no warning. Old links would still have to open.
 
@@ -35,6 +34,7 @@ You choose a pace and a turn for each step, and a dotted outline shows where the
 - Matching a slab earns one star, leaving no stray step two, and never stopping as well three. The browser keeps your best on each of the collection's eight slabs, but not a walk across a slab that's half done.
 - **Slabs** also digs up new dances. **Make your own** gives you wet mud to dance in, for 4 to 40 steps, and turns it into a slab that you can send as a link.
 - The mud keeps its dance until you start over, even once it's been turned to stone. Each tab has its own, and a new tab begins with the one that was changed last.
+- In mud that holds a step, Start over and R ask first, and say how many steps would go, counting any that haven't landed. Keeping the dance is the default, and Escape keeps it too. Asking ends any held walking. On stone, Start over acts at once.
 - A link counts as damaged if it starts the animal within 70 cm of the edge, where a foot could be off the stone.
 - During a walk, Space steps even if a button has the focus. Enter presses the button.
 

@@ -1,5 +1,6 @@
 // The page's layout.
 import icons { Icon }
+import widgets/dialog
 import widgets/toasts
 import widgets/tooltips
 
@@ -20,6 +21,7 @@ view Page() {
       <div class="plinth"><Stage/></div>
       <Panel/>
     </main>
+    <dialog.ConfirmDialog/>
     <toasts.ToastList/>
     <tooltips.Tooltips/>
   </div>

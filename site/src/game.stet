@@ -1,6 +1,7 @@
 // The state of play, and the frame loop that moves it on.
 import math { pi }
 import router
+import widgets/dialog
 
 import ./collection { Exhibit }
 import ./gait { Move }
@@ -56,6 +57,9 @@ pub fn drop_lure() { rein(@aim) }
 pub fn nudge(way: Nudge) { rein(nudged(@aim, way)) }
 
 pub fn step() {
+  // A finger that was down before the question came up can still be lifted behind it.
+  if start_over.running { return }
+
   sound.wake()
   @rehearsal.ask(@aim)
 }
@@ -73,10 +77,31 @@ pub fn step_back() {
   @rehearsal.step_back()
 }
 
-pub fn start_over() {
+// A slab can be walked again, but a dance in the mud would be gone for good, so that asks first.
+pub action start_over() {
+  skip if running
+
+  stop_walking()
+  steps = @rehearsal.planned.claimed.size
+  if @venue == :mud and steps > 0 {
+    is_agreed = await dialog.confirm(
+      "Start over?",
+      detail: "Your dance of {steps.with_noun("step", "steps")} would be gone for good.",
+      accept: "Wipe the mud",
+      decline: "Keep the dance",
+      is_destructive: true,
+    )
+
+    if not is_agreed { return }
+  }
+
+  begin(Rehearsal(@venue.slab()))
+}
+
+fn begin(take rehearsal: Rehearsal) {
   stop_walking()
   rein(first_move)
-  @rehearsal = Rehearsal(@venue.slab())
+  @rehearsal = rehearsal
   @show = none
 }
 
@@ -88,8 +113,7 @@ pub fn perform() {
 task follow_address {
   restart on @venue
 
-  start_over()
-  @rehearsal = on_arrival()
+  begin(on_arrival())
 }
 
 // A slab is begun afresh, but the mud is as it was left.

@@ -16,6 +16,7 @@ pub const commands: List<Command<Order>> = [
 ]
 
 var listener = shortcuts.Listener()
+var is_space_for_walking = false
 
 // During a walk, Space steps wherever the focus is. Otherwise it would press the last button that
 // was clicked, which might be "Start over". Enter still presses buttons.
@@ -23,6 +24,7 @@ pub fn press(event: KeyEvent) {
   // A Space that's still held from the last step mustn't scroll the performance away.
   if event.key == " " and (game.show is none or event.repeat) {
     event.prevent_default()
+    @is_space_for_walking = true
     if not event.repeat { game.hold(:space_bar) }
     return
   }
@@ -37,5 +39,10 @@ pub fn press(event: KeyEvent) {
 }
 
 pub fn release(event: KeyEvent) {
-  if event.key == " " { game.let_go(:space_bar) }
+  if event.key != " " { return }
+
+  // A question may have come up while it was held, and letting go would press that one's button.
+  if @is_space_for_walking { event.prevent_default() }
+  @is_space_for_walking = false
+  game.let_go(:space_bar)
 }

@@ -1,4 +1,4 @@
-// Nothing but stepping back and starting over ever takes a step out of the mud.
+// Nothing but stepping back and agreeing to start over ever takes a step out of the mud.
 import random
 import test_tabs { BrowserTab, css, wait }
 
@@ -39,6 +39,7 @@ test "the mud holds just what was danced in it, wherever the dancer has been" {
       }
       :start_over => {
         tab.press("r")
+        if not moves.is_empty() { tab.click("Wipe the mud") }
         moves.clear()
       }
       :reload => tab.reload()
@@ -85,6 +86,7 @@ test "two tabs that dance at once each keep their own, and a new tab gets the la
   expect_dance(third, twirl)
 
   third.click("Start over")
+  third.click("Wipe the mud")
   second.reload()
   expect_dance(second, twirl)
 }

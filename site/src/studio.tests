@@ -71,3 +71,63 @@ test "R and Start over ask before they wipe a dance, and keeping it is the defau
   tab.reload()
   expect tab.has_text(css("aside"), "0 steps so far")
 }
+
+type Walker = space_bar | mouse | finger
+
+test "the question counts a step in the air, and nothing that was held walks on or answers it" {
+  tab = open_page("/?slab=mud")
+  walker = each(Walker.all)
+  match walker {
+    :space_bar => tab.key_down("space")
+    :mouse => {
+      tab.point_at(css(".scene"), 100.0, 100.0)
+      tab.pointer_down()
+    }
+    :finger => {
+      tab.click("Step")
+      tab.finger_down(css(".scene"), 100.0, 100.0)
+    }
+  }
+
+  tab.press("r")
+  wait(2s)
+  match walker {
+    :space_bar => {
+      tab.key_repeat("space")
+      tab.key_up("space")
+    }
+    :mouse => tab.pointer_up()
+    :finger => {
+      tab.finger_move(css("dialog"), -100.0, 0.0)
+      tab.finger_up()
+    }
+  }
+
+  wait(2s)
+  expect tab.has_text(css("dialog"), "Your dance of 1 step would")
+  tab.press("escape")
+  wait(2s)
+  expect tab.has_text(css("aside"), "1 step so far")
+
+  // The next step works as usual.
+  if walker == :finger { tab.tap(css(".scene")) } else { tab.press("space") }
+  expect tab.has_text(css("aside"), "2 steps so far")
+}
+
+test "empty mud and stone start over at once, and leaving the question keeps the dance" {
+  tab = open_page()
+  dance(tab, jig[..1])
+  tab.click("Start over")
+  expect tally(tab) == "0 of 8 prints lit, 0 stray steps" and tab.count(css("dialog")) == 0
+  tab.click("Make your own")
+  tab.press("r")
+  expect tab.count(css("dialog")) == 0
+
+  dance(tab, jig)
+  tab.press("r")
+  expect tab.count(css("dialog")) == 1
+  tab.back()
+  expect tab.count(css("dialog")) == 0
+  tab.visit("/?slab=mud")
+  expect tab.count(css(".fossil")) == 4
+}
