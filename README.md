@@ -8,13 +8,6 @@ It's written in Stet, whose pages are experimental, and has only been tried in C
     stet test
     stet prove
 
-## Open questions
-
-The spec doesn't settle these.
-
-- **Should a half-done walk across a slab be kept?** Today a reload, or a visit to another slab, begins it afresh. It could be kept as the mud is.
-- **Should a link carry a checksum?** Today one that's cut off just between two moves opens as a shorter slab, with no warning. Old links would still have to open.
-
 ## Playing
 
 You choose a pace and a turn for each step, and a dotted outline shows where the foot will land. Left feet are amber, and right feet are teal.
@@ -31,11 +24,15 @@ You choose a pace and a turn for each step, and a dotted outline shows where the
 - Two dark prints are in one *pile* if their middles are 10 cm apart or less, whatever their feet and angles, or if a chain of such pairs joins them. Each pile shows how many dark prints it holds, as "×15", upright and above the animal. In the mud, every print that has landed counts. A lone print has no number, and thumbnails and the performance have none. A number that would lie on another stands beside its pile, with a line to it.
 - A step is settled once it begins, and you can aim the next while the foot is in the air.
 - Once two fingers are on the slab together, the step is called off, and no finger aims or steps until all have lifted. Steps that were already asked for go ahead. The next touch works as usual, also after an interrupted one.
-- Matching a slab earns one star, leaving no stray step two, and never stopping as well three. The browser keeps your best on each of the collection's eight slabs, but not a walk across a slab that's half done.
+- Matching a slab earns one star, leaving no stray step two, and never stopping as well three. The browser keeps your best on each of the collection's eight slabs.
+- Each tab keeps the landed steps of its unfinished walk on each slab, dug-up and home-made ones too, through a reload, Back, and visits to other slabs or the mud. A new tab begins slabs afresh. An exhibit and a link to the same dance count as two slabs, since only the exhibit keeps stars.
+- A walk comes back with the same lit prints, strays and pose, and Step back still undoes it. Coming back counts as a stop, unless you then go back to the start. Start over forgets that slab's walk, and so does matching it.
+- If the browser's storage is full, or a saved walk is unreadable, the slab still plays, and is begun afresh when you come back. An older save never stands in for the walk that you left.
 - **Slabs** also digs up new dances. **Make your own** gives you wet mud to dance in, for 4 to 40 steps, and turns it into a slab that you can send as a link.
 - The mud keeps its dance until you start over, even once it's been turned to stone. Each tab has its own, and a new tab begins with the one that was changed last.
 - In mud that holds a step, Start over and R ask first, and say how many steps would go, counting any that haven't landed. Keeping the dance is the default, and Escape keeps it too. Asking ends any held walking. On stone, Start over acts at once.
 - A link counts as damaged if it starts the animal within 70 cm of the edge, where a foot could be off the stone.
+- Links have no checksum. One that's cut off between two moves opens with no warning, as a shorter slab that can still be matched, so long as it has four moves left.
 - During a walk, Space steps even if a button has the focus. Enter presses the button.
 
 ## The rules

@@ -16,6 +16,13 @@ test "a damaged link gives no slab" {
   expect decode(start + steps.repeat(10) + "6478") is none
 }
 
+test "a link that's cut between two moves gives the slab as far as the cut" {
+  (start, moves) = (Pose { x: 300, y: 400, heading: 0 }, [Move { pace: 50, turn: 15 }; 8])
+  kept = each(0..8)
+  expect decode(encode(Run.record(start, moves)).first_bytes(12 + 4 * kept))
+    == (if kept >= 4 { some(Run.record(start, moves[..kept])) } else { none })
+}
+
 test "a link that would stand the animal off the stone gives no slab" {
   expect decode("0000000000e18c788c788c788c78") is none
 
