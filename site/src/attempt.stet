@@ -150,6 +150,20 @@ pub fn stepping_back_undoes_a_step(attempt: Attempt, move: Move) -> Bool {
   undone == attempt
 }
 
+pub fn replay(slab: Run, moves: [Move]) -> Attempt {
+  claim result.slab == slab and result.claimed.size == moves.size
+  claim every i in 0..moves.size { result.walk.steps[i].move == moves[i] }
+
+  var attempt = Attempt(slab)
+  for move in moves { attempt.step(move) }
+  attempt
+}
+
+// A walk's moves settle its footfalls, and the prints that they light.
+pub proof fn replays_the_same(attempt: Attempt) {
+  claim replay(attempt.slab, attempt.walk.moves()) == attempt
+}
+
 // Every slab can be matched, without a stray step, by making the moves that it recorded.
 pub fn retrace(slab: Run) -> Attempt {
   claim identical(result.slab, slab) and result.is_matched()

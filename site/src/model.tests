@@ -66,6 +66,14 @@ fn Model.step_back(edit self) {
   @has_stopped = not @landed.is_empty()
 }
 
+// Only the steps that have landed come back, and none do from a slab that was matched.
+fn Model.leave_and_come_back(edit self) {
+  if @lit(@landed) == @fossils.size { @landed.clear() }
+  @waiting.clear()
+  @quarters = 0
+  @has_stopped = not @landed.is_empty()
+}
+
 fn Model.stars(self) -> Int {
   if @lit(@landed) < @fossils.size { return 0 }
   if @landed.size > @fossils.size { return 1 }
@@ -74,7 +82,7 @@ fn Model.stars(self) -> Int {
 
 // A player who mostly keeps to the dance, a little out, and now and then blunders or steps back.
 // Returns the stars, once the game and the model have agreed after everything that happened.
-fn play(slab: Run, seed: Int) -> Int {
+fn play(slab: Run, seed: Int, takes_breaks: Bool = false) -> Int {
   var rng = random.new(seed)
   var game = Rehearsal(slab), model = Model { start: slab.start, fossils: slab.prints() }
   for _ in 0..8 * slab.steps.size {
@@ -83,6 +91,11 @@ fn play(slab: Run, seed: Int) -> Int {
     move = Move {
       pace: (recorded.pace + rng.below(2 * error + 1) - error).clamp(20, 140),
       turn: (recorded.turn + rng.below(3) - 1).clamp(-120, 120),
+    }
+
+    if takes_breaks and rng.chance(0.05) {
+      game = Rehearsal.resumed(slab, game.landed.walk.moves())
+      model.leave_and_come_back()
     }
 
     match rng.below(20) {
@@ -123,6 +136,14 @@ type Dance = List<Move> where 1 <= it.size <= 12
 
 test "a game on any slab agrees with the model" (start: Pose, dance: Dance, seed: Int) {
   _ = play(Run.record(start, dance), seed)
+}
+
+test "so does one that's left now and then, and come back to" (
+  start: Pose,
+  dance: Dance,
+  seed: Int,
+) {
+  _ = play(Run.record(start, dance), seed, takes_breaks: true)
 }
 
 // Its second lap is just beside its first, so most footfalls have two prints to choose from.

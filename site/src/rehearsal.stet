@@ -1,6 +1,9 @@
 // An attempt as it unfolds in time. A step is settled when it begins, so that the player can aim
 // the next one while the foot is in the air, but its print only lights when the foot lands.
-import ./attempt { Attempt, faithful_steps_light_their_own, keeps_to_the_plan, later_steps_stray }
+import ./attempt {
+  Attempt, faithful_steps_light_their_own, keeps_to_the_plan, later_steps_stray, replay,
+  replays_the_same,
+}
 import ./gait { Move, Pose }
 import ./link { most_steps }
 import ./run { Run }
@@ -26,6 +29,8 @@ pub type Rehearsal {
   } else if @planned.is_matched() {
     @planned.claimed.last() is some(some(_))
   }
+  // There's no stop before the first step.
+  claim if @has_stopped { not @landed.claimed.is_empty() }
   // An animal that stands still in the middle of a walk has stopped, however it came to be there.
   claim if @landed.claimed.size == @planned.claimed.size {
     @part_of_step == 0.0 and (@has_stopped or @landed.claimed.is_empty() or @landed.is_matched())
@@ -43,9 +48,32 @@ pub fn Rehearsal.in_mud(start: Pose, moves: [Move]) -> Rehearsal {
   claim result.landed.walk.start == start and result.landed.claimed.size == min(moves.size, 40)
   claim every i in 0..result.landed.claimed.size { result.landed.walk.steps[i].move == moves[i] }
 
-  var danced = Attempt(Run(start))
-  for move in moves[..min(moves.size, most_steps)] { danced.step(move) }
+  danced = replay(Run(start), moves[..min(moves.size, most_steps)])
   Rehearsal { planned: danced, landed: danced }
+}
+
+// A walk of these moves that's been left, and come back to. That counts as a stop. A walk that
+// matches the slab is over, so it's begun afresh, and no stars come of it.
+pub fn Rehearsal.resumed(slab: Run, moves: [Move]) -> Rehearsal {
+  claim result.landed.slab == slab and not result.is_moving() and result.award() is none
+  claim result.has_stopped == (result.landed.claimed.size > 0)
+
+  walked = replay(slab, moves)
+  if walked.is_matched() { return Rehearsal(slab) }
+  Rehearsal { planned: walked, landed: walked, has_stopped: not moves.is_empty() }
+}
+
+// The moves that have landed are all it takes to bring back an unfinished walk. It has the same
+// footfalls and lit prints, and a stop is never forgotten, so the break can't earn a star.
+pub proof fn comes_back_as_it_was_left(left: Rehearsal) {
+  spec back = Rehearsal.resumed(left.landed.slab, left.landed.walk.moves())
+
+  require not left.landed.is_matched()
+
+  claim back.landed == left.landed
+  claim if left.has_stopped { back.has_stopped }
+
+  replays_the_same(left.landed)
 }
 
 pub fn Rehearsal.beat(self) -> F64 { F64(@landed.claimed.size) + @part_of_step }

@@ -56,6 +56,19 @@ test "stepping back is a stop, unless it goes all the way to the start" {
   expect rehearsal.award() == if times == 3 { Award.unbroken } else { Award.sure_footed }
 }
 
+test "coming back is a stop, unless the player then goes back to the start" {
+  var rehearsal = Rehearsal.resumed(slab, [ahead, ahead])
+  times = each(0, 1, 2)
+  for _ in 0..times { rehearsal.step_back() }
+  expect rehearsal.landed.lit_count() == 2 - times
+  for _ in 0..3 { _ = rehearsal.advance(1.0, ahead) }
+  expect rehearsal.award() == if times == 2 { Award.unbroken } else { Award.sure_footed }
+}
+
+test "a walk that matches its slab, or goes on past the match, doesn't come back" {
+  expect Rehearsal.resumed(slab, List.filled(each(3, 4), ahead)) == Rehearsal(slab)
+}
+
 test "every exhibit can be played for three stars" {
   expect play_through(each(Exhibit.all).slab()).award() == Award.unbroken
 }
