@@ -92,7 +92,7 @@ It's all in site/src.
 | The rules | gait, run, matching, attempt, rehearsal, steering, touch, coach, layering, piles, labels, geometry |
 | Slabs | collection, quarry, link, venue |
 | The animal's motion | posture, performance |
-| State and input | game, progress, mud, keyboard, framing, sound |
+| State and input | game, progress, mud, walks, keyboard, framing, sound |
 | Views | app, stage, stone, prints, dinosaur, controls, recital, gallery, studio, help, drawing |
 
 The page uses Stet's look, icons, dialog, shortcuts, toasts and tooltips. Space is handled by hand, since widgets/shortcuts doesn't hear a key being let go. It leaves out extra/zoomable, because dragging and the arrow keys already steer.

@@ -14,6 +14,7 @@ import ./rehearsal { Rehearsal }
 import ./sound
 import ./steering { Nudge, chase, nudged }
 import ./venue { Venue }
+import ./walks
 
 pub table Tempo | label: Str | seconds_a_beat: F64 {
   slow          | "Slow"     | 1.6
@@ -75,6 +76,7 @@ fn stop_walking() { @holds.clear() }
 pub fn step_back() {
   stop_walking()
   @rehearsal.step_back()
+  keep_the_walk()
 }
 
 // A slab can be walked again, but a dance in the mud would be gone for good, so that asks first.
@@ -96,6 +98,7 @@ pub action start_over() {
   }
 
   begin(Rehearsal(@venue.slab()))
+  keep_the_walk()
 }
 
 fn begin(take rehearsal: Rehearsal) {
@@ -116,11 +119,14 @@ task follow_address {
   begin(on_arrival())
 }
 
-// A slab is begun afresh, but the mud is as it was left.
+// A slab, like the mud, is as it was left.
 fn on_arrival() -> Rehearsal {
   slab = @venue.slab()
-  if @venue == :mud { Rehearsal.in_mud(slab.start, mud.kept()) } else { Rehearsal(slab) }
+  if @venue == :mud { return Rehearsal.in_mud(slab.start, mud.kept()) }
+  Rehearsal.resumed(slab, walks.kept(@venue))
 }
+
+fn keep_the_walk() { walks.keep(@venue, @rehearsal.landed) }
 
 task keep_the_mud {
   restart on @rehearsal.planned
@@ -165,6 +171,7 @@ fn rehearse(seconds: F64) {
 }
 
 fn land() {
+  keep_the_walk()
   last = @rehearsal.landed.claimed.size - 1
   if @rehearsal.landed.claimed[last] is none {
     sound.thud()

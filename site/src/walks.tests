@@ -1,0 +1,154 @@
+import random
+import test_tabs { BrowserTab, css, wait }
+
+import ./attempt { replay }
+import ./collection { Exhibit }
+import ./playing { ask_for, dance, dance_without_stopping, open_page, tally, twirl }
+
+with test_tabs
+
+const stroll: List<Move> = Exhibit.stroll.slab().moves()
+
+fn visit_exhibit(tab: BrowserTab, exhibit: Exhibit) {
+  tab.click("Slabs")
+  tab.click(css("nav a[href$='={exhibit.name}']"))
+}
+
+fn stance(tab: BrowserTab) -> List<Text?> {
+  [".pelvis", ".foot.left", ".foot.right"].map(part => tab.attribute(css(part), "transform"))
+}
+
+test "a half-done walk outlasts other slabs, the mud and a reload, until it's started over" {
+  tab = open_page()
+  dance(tab, stroll[..2] + [Move { pace: 20, turn: 120 }])
+  left_as = stance(tab)
+  visit_exhibit(tab, :dash)
+  expect tally(tab) == "0 of 11 prints lit, 0 stray steps"
+  tab.click("Make your own")
+  visit_exhibit(tab, :stroll)
+  tab.reload()
+  expect tally(tab) == "2 of 8 prints lit, 1 stray step" and stance(tab) == left_as
+  tab.click("Step back")
+  expect tally(tab) == "2 of 8 prints lit, 0 stray steps"
+  expect tally(open_page()) == "0 of 8 prints lit, 0 stray steps"
+
+  tab.press("r")
+  expect tab.count(css("dialog")) == 0
+  tab.reload()
+  expect tally(tab) == "0 of 8 prints lit, 0 stray steps"
+}
+
+test "a foot in the air isn't kept, coming back costs the third star, and a match is forgotten" {
+  tab = open_page()
+  dance_without_stopping(tab, stroll[..4])
+  tab.reload()
+  expect tally(tab) == "3 of 8 prints lit, 0 stray steps"
+  dance_without_stopping(tab, stroll[3..])
+  wait(1500ms)
+  expect tab.texts(css(".earned strong")) == ["Matched", "Sure-footed"]
+  expect tab.stored_keys(:session).is_empty()
+  tab.reload()
+  expect tally(tab) == "0 of 8 prints lit, 0 stray steps"
+  tab.click("Slabs")
+  expect tab.texts(css(".current .stars")) == ["★★☆"]
+}
+
+test "a dug-up slab and a home-made one each keep their walk through Back and Forward" {
+  tab = open_page("/?slab=mud")
+  dance(tab, twirl)
+  tab.click("Turn it to stone")
+  dance(tab, twirl[..3])
+  tab.click("Slabs")
+  tab.click("Dig up a new slab")
+  dance(tab, twirl[..2])
+  dug = (tally(tab), stance(tab))
+  tab.back()
+  expect tally(tab) == "3 of 4 prints lit, 0 stray steps"
+  tab.forward()
+  expect (tally(tab), stance(tab)) == dug
+}
+
+test "with no room to save it, a slab still plays, and no older walk comes back in its place" {
+  tab = open_page()
+  dance(tab, stroll[..2])
+  tab.set_storage_full(true)
+  if each(true, false) {
+    dance(tab, twirl[..1])
+    expect tally(tab) == "2 of 8 prints lit, 1 stray step"
+  } else {
+    tab.press("r")
+  }
+
+  tab.reload()
+  expect tally(tab) == "0 of 8 prints lit, 0 stray steps"
+  dance(tab, stroll)
+  expect tab.is_visible("Dance recovered")
+}
+
+test "a saved walk that's unreadable, or that matches its slab, gives a fresh slab and no stars" {
+  tab = open_page("/?slab=dash")
+  dance(tab, twirl[..1])
+  saved = each("eroded", "null", `[{"pace":900,"turn":0}]`, json.encode(stroll))
+  tab.store(:session, key_for(:exhibit(:stroll), Exhibit.stroll.slab()), saved)
+  tab.visit("/")
+  expect tally(tab) == "0 of 8 prints lit, 0 stray steps" and tab.stored(:local, "progress") is none
+  dance(tab, stroll[..1])
+  tab.reload()
+  expect tally(tab) == "1 of 8 prints lit, 0 stray steps"
+  visit_exhibit(tab, :dash)
+  expect tab.is_enabled("Step back")
+}
+
+type Happening = step | stray | step_back | start_over | reload | go_elsewhere | visit_the_mud
+
+// The second slab is the first as a link, and the third is that link cut short.
+test "each of two tabs has, on each slab, just the walk that it left there" {
+  set_time_limit(120s)
+  var rng = random.new(each(0..6))
+  whole = Exhibit.stroll.slab()
+  slabs = [whole, whole, Run.record(whole.start, stroll[..6])]
+  names = ["stroll", link.encode(slabs[1]), link.encode(slabs[2])]
+  tabs = [open_page(), open_page()]
+  var at = [0, 0], walks = List.filled(2, List.filled(3, List<Move>()))
+  for _ in 0..50 {
+    who = rng.below(2)
+    tab = tabs[who]
+    edit walk = walks[who][at[who]]
+    match if rng.chance(0.3) { Happening.step } else { Happening.all[rng.below(7)] } {
+      :step if walk.size < 5 => {
+        dance(tab, [stroll[walk.size]])
+        walk.push(stroll[walk.size])
+      }
+      :step | :stray => {
+        dance(tab, twirl[..1])
+        walk.push(twirl[0])
+      }
+      :step_back => {
+        tab.press("z")
+        _ = walk.pop()
+      }
+      :start_over => {
+        tab.press("r")
+        walk.clear()
+      }
+      :reload => tab.reload()
+      :go_elsewhere => {
+        ask_for(tab, twirl[0])
+        at[who] = rng.below(3)
+        tab.visit("/?slab={names[at[who]]}")
+      }
+      :visit_the_mud => {
+        ask_for(tab, twirl[0])
+        tab.click("Make your own")
+        dance(tab, twirl[..1])
+        tab.back()
+      }
+    }
+
+    left = replay(slabs[at[who]], walks[who][at[who]])
+    hips = left.walk.end()
+    expect tab.count(css(".lit")) == left.lit_count()
+    expect tab.count(css(".scuff")) == left.stray_count()
+    expect stance(tab)[0] == "translate({hips.x}.0 {hips.y}.0) rotate({hips.heading}.0)"
+  }
+}
