@@ -1,7 +1,7 @@
 // A walk across a fossil slab, and the prints that it has lit.
 import ./gait { Move, Print }
 import ./matching { choose, fits, separation }
-import ./run { Run, step_is_settled }
+import ./run { Run, moves_settle_a_run, step_is_settled }
 
 pub type Attempt {
   pub readonly slab: Run,
@@ -86,15 +86,26 @@ pub fn Attempt.lit_count(self) -> Int {
 
 // The slab's prints that aren't lit. In the mud, it's all that the walk has made.
 pub fn Attempt.dark_prints(self) -> List<Print> {
-  spec dark = range_list(0, @slab.steps.size).filter(fossil => not @is_lit(fossil))
-  claim result
-    == if @slab.is_empty() { @walk.prints() } else { dark.map(i => @slab.steps[i].print) }
+  spec fossils = range_list(0, @slab.steps.size)
+  claim if @slab.is_empty() { result == @walk.prints() }
+  claim if not @slab.is_empty() {
+    every print: Print {
+      result.count_of(print) == fossils.count(i => not @is_lit(i) and @slab.steps[i].print == print)
+    }
+  }
 
   if @slab.is_empty() { return @walk.prints() }
-  List
-    .filled_by(@slab.steps.size, i => i)
-    .filter(i => not @is_lit(i))
-    .map(i => @slab.steps[i].print)
+  var dark = List<Print>()
+  for at, step in @slab.steps {
+    invariant every print: Print {
+      dark.count_of(print)
+        == range_list(0, at).count(i => not @is_lit(i) and @slab.steps[i].print == print)
+    }
+
+    if not @is_lit(at) { dark.push(step.print) }
+  }
+
+  dark
 }
 
 pub fn Attempt.stray_count(self) -> Int {
@@ -161,7 +172,26 @@ pub fn replay(slab: Run, moves: [Move]) -> Attempt {
 
 // A walk's moves settle its footfalls, and the prints that they light.
 pub proof fn replays_the_same(attempt: Attempt) {
-  claim replay(attempt.slab, attempt.walk.moves()) == attempt
+  spec again = replay(attempt.slab, attempt.walk.moves())
+  claim again == attempt
+
+  moves_settle_a_run(again.walk, attempt.walk)
+  light_the_same(again, attempt, attempt.claimed.size)
+}
+
+proof fn light_the_same(a: Attempt, b: Attempt, count: Int) {
+  require a.slab == b.slab and a.walk == b.walk and 0 <= count <= a.claimed.size
+  claim a.claimed[..count] == b.claimed[..count]
+
+  if count > 0 {
+    at = count - 1
+    light_the_same(a, b, at)
+
+    // Both choose the nearest of the same dark prints.
+    prove if a.claimed[at] is some(fossil) { not a.claimed[..at].has(some(fossil)) }
+    prove if b.claimed[at] is some(fossil) { not b.claimed[..at].has(some(fossil)) }
+    prove a.claimed[at] == b.claimed[at]
+  }
 }
 
 // Every slab can be matched, without a stray step, by making the moves that it recorded.

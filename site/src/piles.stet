@@ -16,7 +16,13 @@ pub fn piles(prints: [Print]) -> List<List<Print>> {
   }
 
   var loose = drawing_order(prints).map(i => prints[i]), found = List<List<Print>>()
-  while not loose.is_empty() { found.push(take_pile(edit loose)) }
+  while not loose.is_empty() {
+    invariant is_permutation(found.flat_map(pile => pile) + loose, prints)
+    invariant every pile in found { are_apart(pile, loose) }
+
+    found.push(take_pile(edit loose))
+  }
+
   found
 }
 
