@@ -1,9 +1,11 @@
+import colors
 import random
 import test_tabs { BrowserTab, css, wait }
 
 import ./attempt { Attempt }
 import ./collection { Exhibit }
 import ./gait { Move, Pace, Pose }
+import ./geometry { Point, turn_between }
 import ./link
 import ./playing { ask_for, dance, open_page, tally, twirl }
 import ./run { Run }
@@ -203,4 +205,27 @@ test "so can those of piles that are only 11 cm apart" {
   expect tab.texts(css(".pile")) == ["×12", "×12", "×2", "×2", "×3", "×3"]
   expect tab.count(css(".leader")) >= 4
   expect_readable(tab)
+}
+
+const style: Str = embed "../style.css"
+
+// A color's lightness, and a point whose angle is its hue and whose length is its strength.
+fn seen(hex: Str) -> (F64, Point) {
+  (lightness, x, y) = (colors.parse(hex) else panic("no color: {hex}")).to_oklab()
+  (lightness, Point { x, y })
+}
+
+fn styled(after: Str) -> Text {
+  (style.cut_text(after).1 else panic("no {after}")).first_bytes(7)
+}
+
+test "a dark left print is amber, is far duller than a lit one, and stands out from the stone" {
+  (lit, glow) = seen(styled("--amber: "))
+  (dark, stain) = seen(styled("var(--amber); --stain: "))
+  expect turn_between(glow.angle(), stain.angle()).abs() < 10.0
+  expect dark < lit - 0.2
+
+  // These are the stone's lightest and darkest, and the lightest of a thumbnail.
+  (gray, tint) = seen(each("#85735e", "#51453c", "#8b7863"))
+  expect (dark - gray).hypot((stain - tint).length()) > 0.09
 }
