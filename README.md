@@ -10,7 +10,7 @@ It's written in Stet, whose pages are experimental, and has only been tried in C
 
 ## Playing
 
-You choose a pace and a turn for each step, and a dotted outline shows where the foot will land. Left feet are amber, and right feet are teal.
+You choose a pace and a turn for each step, and a dotted outline shows where the foot will land. Left feet are amber, and right feet are teal. A print has a dull shade of its color until it's lit.
 
 | | Aim | Step |
 |-|-|-|

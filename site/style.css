@@ -12,5 +12,5 @@
 body { background: #16120f }
 
 /* Each foot has a dull stain for its fossils, and a glow for when they're lit. */
-.left { --glow: var(--amber); --stain: #62300f }
+.left { --glow: var(--amber); --stain: #ad7a14; --edge: #3f2a05 }
 .right { --glow: var(--teal); --stain: #17454b }

@@ -8,8 +8,9 @@ nav a { display: grid; align-content: start; color: var(--bone); text-decoration
 .thumbnail { margin-bottom: 0.4rem; border-radius: 10px; background: radial-gradient(#8b7863, #5d4f43) }
 .current .thumbnail, a:hover .thumbnail { outline: 2px solid var(--amber); outline-offset: 2px }
 .mark { fill: var(--stain) }
+.mark.left { stroke: var(--edge); stroke-width: 5; stroke-linejoin: round; paint-order: stroke }
 .matched { background: radial-gradient(#4a3e34, #2c2420) }
-.matched .mark { fill: var(--glow) }
+.matched .mark { fill: var(--glow); stroke: none }
 .route { fill: none; stroke: var(--bone); stroke-width: 7; opacity: 0.6 }
 
 @media (max-width: 40rem) { nav { grid-template-columns: 1fr 1fr } }

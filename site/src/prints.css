@@ -5,6 +5,9 @@ stop { stop-color: var(--glow) }
 .lip { stroke: #c9b699; stroke-width: 3; opacity: 0.55 }
 .shade { stroke: #150f0c; stroke-width: 3; opacity: 0.8 }
 .hollow { fill: var(--stain); stroke: var(--stain); stroke-width: 1.5 }
+
+/* Dull amber is about as light as the stone, so it has a dark edge. */
+.left .hollow { stroke: var(--edge) }
 .lit .hollow { fill: var(--glow); stroke: #fff9; animation: light 0.25s }
 .left .halo { fill: url(#left-glow) }
 .right .halo { fill: url(#right-glow) }
