@@ -119,6 +119,15 @@ task follow_address {
   begin(on_arrival())
 }
 
+// Back can bring the whole page out of the browser's cache, after the tab has walked on in another.
+task follow_the_cache {
+  loop {
+    await Window.wait_for(["pagehide"])
+    await Window.wait_for(["pageshow"])
+    if @show is none { begin(on_arrival()) }
+  }
+}
+
 // A slab, like the mud, is as it was left.
 fn on_arrival() -> Rehearsal {
   slab = @venue.slab()

@@ -152,3 +152,13 @@ test "each of two tabs has, on each slab, just the walk that it left there" {
     expect stance(tab)[0] == "translate({hips.x}.0 {hips.y}.0) rotate({hips.heading}.0)"
   }
 }
+
+test "a page that comes out of the browser's cache finds the walk as it was last left" {
+  tab = open_page()
+  dance(tab, stroll[..1])
+  tab.fire_event(css("body"), "pagehide")
+  key = key_for(:exhibit(:stroll), Exhibit.stroll.slab())
+  tab.store(:session, key, json.encode(stroll[..3]), is_heard: false)
+  tab.fire_event(css("body"), "pageshow")
+  expect tally(tab) == "3 of 8 prints lit, 0 stray steps"
+}
