@@ -25,7 +25,7 @@ You choose a pace and a turn for each step, and a dotted outline shows where the
 - A step is settled once it begins, and you can aim the next while the foot is in the air.
 - Once two fingers are on the slab together, the step is called off, and no finger aims or steps until all have lifted. Steps that were already asked for go ahead. The next touch works as usual, also after an interrupted one.
 - Matching a slab earns one star, leaving no stray step two, and never stopping as well three. The browser keeps your best on each of the collection's eight slabs.
-- Each tab keeps the landed steps of its unfinished walk on each slab, dug-up and home-made ones too, through a reload, Back, and visits to other slabs or the mud. A new tab begins slabs afresh. An exhibit and a link to the same dance count as two slabs, since only the exhibit keeps stars.
+- Each tab keeps the landed steps of its unfinished walk on each slab, dug-up and home-made ones too, through a reload, Back, and visits to other slabs or the mud. A new tab begins slabs afresh, though a browser's Duplicate Tab copies them. An exhibit and a link to the same dance count as two slabs, since only the exhibit keeps stars.
 - A walk comes back with the same lit prints, strays and pose, and Step back still undoes it. Coming back counts as a stop, unless you then go back to the start. Start over forgets that slab's walk, and so does matching it.
 - If the browser's storage is full, or a saved walk is unreadable, the slab still plays, and is begun afresh when you come back. An older save never stands in for the walk that you left.
 - **Slabs** also digs up new dances. **Make your own** gives you wet mud to dance in, for 4 to 40 steps, and turns it into a slab that you can send as a link.
@@ -46,7 +46,7 @@ These are **proved**, for every slab and every walk.
 - Every slab is a recorded run of the walking model. It keeps the start and the moves that it was given, each print is the model's footfall for its move, and each step begins where the last one ended. The feet take turns, and a step never ends with the hips within 120 cm of the edge.
 - A link gives back the slab that it was made from, if that has 4 to 40 steps and starts on the left foot, as the page's all do. A link opens just when it's well formed, and no text makes its reader panic.
 
-*Prints* (matching, attempt, coach, layering)
+*Prints* (matching, attempt, coach, layering, piles)
 
 - A foot fits a print just when the sentence above says so.
 - A left foot never claims a right print, nor a right foot a left one.
@@ -55,6 +55,7 @@ These are **proved**, for every slab and every walk.
 - The tally is the number of lit prints, and reaches the total just when the slab is matched. Every other step is a stray.
 - The coach finds that a step fits just when it would light a print. Otherwise the reason that it picks is the right one.
 - The order for drawing prints has each of them once, and goes only by their places, angles and sides, so it says nothing of the dance. During a walk the lit prints go beneath the dark ones, so they never hide one that's left.
+- The prints that go into piles are the slab's dark ones, or in the mud all that the walk has made. Each is in just one pile, a chain joins any two in a pile, and prints in different piles are over 10 cm apart.
 
 *Playing* (rehearsal, steering, touch, performance, progress)
 
@@ -64,6 +65,7 @@ These are **proved**, for every slab and every walk.
 - A match earns one star if any step strayed, two if the animal stopped, and otherwise three. Recording an award keeps the better of it and the old one, and changes no other slab's.
 - A performance can only be made from an attempt that matches its slab, never from the mud, and it holds that slab's recorded dance.
 - Mud that's rebuilt from a list of moves holds just those, up to 40. Saving and loading the list is only tested.
+- An unfinished walk that's rebuilt from its landed moves has the same footfalls, lit prints and strays (`comes_back_as_it_was_left`). It has stopped if it has any step, and a stop that it had is never forgotten, so the break can't earn a star. No list of moves comes back as a match. Saving the list, and finding the right slab's, are only tested.
 - A nudge goes to the next notch of the pace or the turn, and leaves the other alone.
 - Of the fingers that the page reports, one steers just while it's alone, and no two have been down together since the slab was last clear. Reporting them, and stepping only for the one that steers, are only tested.
 
@@ -72,14 +74,19 @@ The proofs stop at the walking model's geometry, of which they know little but t
 - Away from the edge, strides are longer at speed, and the outer foot crosses over in turns of more than 50°. The middle of each foot stays on the stone, both where the animal first stands and wherever it steps.
 - The pointer, the keys and the sliders ask for the right moves, and the animal walks on just while Space or the mouse is held. The outline and the advice are for the next step, even while a foot is in the air, and the foot lands where the outline was.
 - The page draws the prints where they lie and in the order above, in the thumbnails too. It shows the tally, the advice's words, and the animal where it has walked to, with no jumps on the way.
+- Each pile's number is right, upright, on the slab and above the animal, and large enough on a phone either way up. The piles' middles say nothing of the dance's order. A dark left print is amber, and far duller than a lit one.
 - The performance begins when the last print lights, and the animal dances it to the end with its tail swinging. A `tested claim` in game.stet checks the first of those after every event of every page test.
 - The award that was earned is the one that's recorded, for the right exhibit, and it outlasts a reload and another tab's save.
 - The dance in the mud outlasts a reload, Back, a visit to a slab and another tab's dancing. It outlasts its own tab's closing only if it's the one that was changed last.
+- No one key or button takes more than a step out of the mud, and nothing that's held walks on behind the question.
+- Each tab's walk on each slab is kept and forgotten as "Playing" says.
 - The exhibits and the dances that are dug up are readable, and keep clear of the edge.
 
 model.tests also plays whole games against a slow model of these rules.
 
 That the hips are never within 70 cm of the edge is part of a pose's type. It's **checked at run time** wherever it isn't proved, and a link's start is tested as the link is read.
+
+That no two piles' numbers share their room is **checked on every call**, as each is placed. That there's always room, and that a number fits in its own, are tested.
 
 The sound's pitches are tested, and so is playing with it on, but nobody has listened to it.
 
