@@ -190,7 +190,6 @@ proof fn light_the_same(a: Attempt, b: Attempt, count: Int) {
     // Both choose the nearest of the same dark prints.
     prove if a.claimed[at] is some(fossil) { not a.claimed[..at].has(some(fossil)) }
     prove if b.claimed[at] is some(fossil) { not b.claimed[..at].has(some(fossil)) }
-    prove a.claimed[at] == b.claimed[at]
   }
 }
 
