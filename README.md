@@ -26,7 +26,7 @@ You choose a pace and a turn for each step, and a dotted outline shows where the
 - Once two fingers are on the slab together, the step is called off, and no finger aims or steps until all have lifted. Steps that were already asked for go ahead. The next touch works as usual, also after an interrupted one.
 - Matching a slab earns one star, leaving no stray step two, and never stopping as well three. The browser keeps your best on each of the collection's eight slabs.
 - Each tab keeps the landed steps of its unfinished walk on each slab, dug-up and home-made ones too, through a reload, Back, and visits to other slabs or the mud. A new tab begins slabs afresh, though a browser's Duplicate Tab copies them. An exhibit and a link to the same dance count as two slabs, since only the exhibit keeps stars.
-- A walk comes back with the same lit prints, strays and pose, and Step back still undoes it. Coming back counts as a stop, unless you then go back to the start. Start over forgets that slab's walk, and so does matching it.
+- A walk comes back with the same lit prints, strays and pose, and Step back still undoes it. Steps that hadn't landed are called off, as Step back would do. Coming back counts as a stop, unless you then go back to the start. Start over forgets that slab's walk, and so does matching it.
 - If the browser's storage is full, or a saved walk is unreadable, the slab still plays, and is begun afresh when you come back. An older save never stands in for the walk that you left.
 - **Slabs** also digs up new dances. **Make your own** gives you wet mud to dance in, for 4 to 40 steps, and turns it into a slab that you can send as a link.
 - The mud keeps its dance until you start over, even once it's been turned to stone. Each tab has its own, and a new tab begins with the one that was changed last.
@@ -65,7 +65,7 @@ These are **proved**, for every slab and every walk.
 - A match earns one star if any step strayed, two if the animal stopped, and otherwise three. Recording an award keeps the better of it and the old one, and changes no other slab's.
 - A performance can only be made from an attempt that matches its slab, never from the mud, and it holds that slab's recorded dance.
 - Mud that's rebuilt from a list of moves holds just those, up to 40. Saving and loading the list is only tested.
-- An unfinished walk that's rebuilt from its landed moves has the same footfalls, lit prints and strays (`comes_back_as_it_was_left`). It has stopped if it has any step, and a stop that it had is never forgotten, so the break can't earn a star. No list of moves comes back as a match. Saving the list, and finding the right slab's, are only tested.
+- An unfinished walk that's rebuilt from its landed moves has the same footfalls, lit prints and strays (`comes_back_as_it_was_left`). It has stopped if it has any step, and a stop that it had is never forgotten, so those steps earn no more stars for the break. No list of moves comes back as a match. Saving the list, and finding the right slab's, are only tested.
 - A nudge goes to the next notch of the pace or the turn, and leaves the other alone.
 - Of the fingers that the page reports, one steers just while it's alone, and no two have been down together since the slab was last clear. Reporting them, and stepping only for the one that steers, are only tested.
 
