@@ -16,7 +16,7 @@ You choose a pace and a turn for each step, and a dotted outline shows where the
 |-|-|-|
 | Mouse | Point ahead of the animal. Farther is faster | Click, or hold to keep walking |
 | Touch | Drag | Lift your finger |
-| Keys | The arrows. On a slider, Shift and an arrow go by 1 | Space, or hold it. Z steps back, and R starts over |
+| Keys | The arrows. On a slider, Shift and an arrow go by 1 | Space, or hold it. Z steps back, R starts over, and H asks for a hint |
 | Panel | The two sliders | The Step button |
 
 - Prints can be lit in any order. The performance is the dance that made the slab, and **Speeds and turns** lists its moves.
@@ -34,6 +34,19 @@ You choose a pace and a turn for each step, and a dotted outline shows where the
 - A link counts as damaged if it starts the animal within 70 cm of the edge, where a foot could be off the stone.
 - Links have no checksum. One that's cut off between two moves opens with no warning, as a shorter slab that can still be matched, so long as it has four moves left.
 - During a walk, Space steps even if a button has the focus. Enter presses the button.
+
+### When you're stuck
+
+- Just when no pace and turn at all would light a print with the next step, the advice says "No print is in reach. Step back, or take a hint." That costs no stars.
+- **Hint**, or H, looks for a *way on*: a run of steps that matches the slab from where the walk stands, with no further stray. Earlier strays may stay. The mud and the performance have no hints.
+- If it finds one, it rings that way's next print, above the animal and beneath the piles' numbers. Asking again sets the pace and the turn to that step. A hint never takes a step, and until you ask, nothing shows the dance's order.
+- If it finds none, it offers a button such as "Go back 4 steps", to the latest point of the walk from which it finds one. That's like pressing Step back so many times, and nothing is taken back until you press it.
+- **It only looks for ways that take the dark prints in the dance's order, and it can miss some of those.** So it may send you back from a walk that could have been finished. It allows for feet that landed off center, and a walk of just the recorded moves gets the next recorded move.
+- From any walk, doing just what the hints say matches the slab with no new stray, and you're sent back once at most, at the beginning.
+- Asking ends any held walking. If steps are under way, the hint comes once they've landed, and there's none if they match the slab. Asking twice in that time is the same as asking once.
+- A hint, shown or awaited, goes when you ask for a step or take one back, start over, reload or leave. Aiming doesn't remove it, and nor does Z when there's no step to take back.
+- A walk that has been shown a hint of either kind earns one star at most, even if you step back to the start. A hint that went before it was shown costs nothing, and better stars that were saved stay.
+- The tab keeps that a walk was hinted along with its steps, even if it has none. Start over and Try again begin an unhinted walk, and walks that were saved before there were hints come back unhinted.
 
 ## The rules
 
