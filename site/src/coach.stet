@@ -1,4 +1,5 @@
 // Tells the player what a footfall would do, before it's made.
+import ./aiming { best_move }
 import ./attempt { Attempt }
 import ./gait { Move, Print }
 import ./matching { choose, is_over, separation }
@@ -34,6 +35,23 @@ pub fn judge(attempt: Attempt, foot: Print) -> Verdict {
 
 spec fn is_dark_under(attempt: Attempt, foot: Print, fossil: Int) -> Bool {
   separation(foot, attempt.slab.steps[fossil].print) <= 22 * 22 and not attempt.is_lit(fossil)
+}
+
+// Whether any pace and turn at all would light a print with the next step.
+pub fn is_any_in_reach(attempt: Attempt) -> Bool {
+  claim if result {
+    any move: Move {
+      choose(attempt.walk.end().footfall(move), attempt.slab.prints(), attempt.claimed) is not none
+    }
+  }
+
+  fossils = attempt.slab.prints()
+  for i in 0..fossils.size {
+    if attempt.is_lit(i) { continue }
+    if best_move(attempt.walk.end(), fossils, attempt.claimed, i, 1.0) is not none { return true }
+  }
+
+  false
 }
 
 // The coach says "That fits" just when the step would light a print.

@@ -1,7 +1,7 @@
 // The tally of lit prints, and the controls for steering.
 import icons { Icon }
 
-import ./coach { judge }
+import ./coach { is_any_in_reach, judge }
 import ./gait { Move, fastest, slowest, tightest }
 import ./game { Tempo }
 
@@ -17,17 +17,25 @@ pub view Tally() {
 }
 
 pub view Advice() {
-  live foot = game.rehearsal.planned.walk.end().footfall(game.aim)
+  live planned = game.rehearsal.planned
+  live foot = @planned.walk.end().footfall(game.aim)
+
+  // This follows `planned` alone, so it's worked out once a step, and not on every frame.
+  live is_stuck = not is_any_in_reach(@planned)
 
   <p class="advice {@foot.side.name}" aria-live="polite">
-    if game.rehearsal.planned.is_matched() {
+    if @planned.is_matched() {
       <span>"Here comes the last step."</span>
     } else {
       <strong>
         "Next is the {@foot.side.name} foot"
         if game.aim.crosses(@foot.side) { ", crossing over" }
       </strong>
-      <span>{judge(game.rehearsal.planned, @foot).advice}</span>
+      if @is_stuck {
+        <span>"No print is in reach. Step back, or take a hint."</span>
+      } else {
+        <span>{judge(@planned, @foot).advice}</span>
+      }
     }
   </p>
 }

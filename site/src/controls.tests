@@ -1,6 +1,10 @@
 import test_tabs { css, wait }
 
-import ./playing { dance, open_page, open_straight_slab, readings, tally, twirl }
+import ./collection { Exhibit }
+import ./playing {
+  ask_for, dance, dance_without_stopping, is_warned, moves_of, open_page, open_straight_slab,
+  readings, tally, twirl,
+}
 
 with test_tabs
 
@@ -98,4 +102,25 @@ test "the advice says why the outline doesn't fit" {
   tab.type("Pace", "{pace}")
   tab.type("Turn", "{turn}")
   expect tab.texts(css(".advice span")) == [advice]
+}
+
+test "the warning shows just when no move at all lights a print, and costs no stars" {
+  tab = open_page()
+
+  // From here no move on the notches lights a print, but (65, 90) does.
+  dance(tab, moves_of([(80, 0), (140, -45)]))
+  expect tally(tab) == "1 of 8 prints lit, 1 stray step" and not is_warned(tab)
+  tab.click("Step back")
+
+  // It's about the next step, so it doesn't wait for this one to land.
+  ask_for(tab, Move { pace: 20, turn: 120 })
+  expect is_warned(tab)
+  wait(1100ms)
+  expect is_warned(tab)
+  for _ in 0..2 { tab.click("Step back") }
+  expect not is_warned(tab)
+  dance_without_stopping(tab, Exhibit.stroll.slab().moves())
+  expect tab.texts(css(".advice span")) == ["Here comes the last step."]
+  wait(1500ms)
+  expect tab.count(css(".earned")) == 3
 }

@@ -1,7 +1,7 @@
 // Helpers for playing the page as a person would.
 import test_tabs { BrowserTab, becomes_true, css, open_blank_tab, wait }
 
-import ./gait { Move, Pace, Pose }
+import ./gait { Move, Pace, Pose, Turn }
 import ./link
 import ./run { Run }
 
@@ -17,6 +17,14 @@ pub fn open_page(address: Str = "/") -> BrowserTab {
 
 pub fn tally(tab: BrowserTab) -> Text { tab.texts(css(".tally p")).join(", ") }
 pub fn readings(tab: BrowserTab) -> Text { tab.texts(css(".reading")).join(", ") }
+
+pub fn is_warned(tab: BrowserTab) -> Bool {
+  tab.texts(css(".advice span")) == ["No print is in reach. Step back, or take a hint."]
+}
+
+pub fn moves_of(pairs: [(Pace, Turn)]) -> List<Move> {
+  pairs.map(((pace, turn)) => Move { pace, turn })
+}
 
 // Four steps in a small square, which light nothing and end where they began.
 pub const twirl = [Move { pace: 40, turn: 90 }; 4]
