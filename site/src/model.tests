@@ -14,6 +14,8 @@ data Model {
   waiting: List<Move> = [],
   quarters: Int = 0,
   has_stopped: Bool = false,
+  wants_hint: Bool = false,
+  is_hinted: Bool = false,
 }
 
 // For each of these moves, the print that it lights.
@@ -41,6 +43,7 @@ fn would_fit(foot: Print, fossil: Print) -> Bool {
 fn Model.lit(self, moves: [Move]) -> Int { @claims(moves).count(fossil => fossil is not none) }
 
 fn Model.ask(edit self, move: Move) {
+  @wants_hint = false
   if @waiting.size < 2 and @lit(@landed + @waiting) < @fossils.size { @waiting.push(move) }
 }
 
@@ -59,7 +62,13 @@ fn Model.wait(edit self, quarters: Int, held: Move?) {
   }
 }
 
+// A hint shows once the steps have landed, unless they match the slab.
+fn Model.shows_hint(self) -> Bool {
+  @wants_hint and @waiting.is_empty() and @lit(@landed) < @fossils.size
+}
+
 fn Model.step_back(edit self) {
+  if not (@landed + @waiting).is_empty() { @wants_hint = false }
   if @waiting.is_empty() { _ = @landed.pop() }
   @waiting.clear()
   @quarters = 0
@@ -68,7 +77,12 @@ fn Model.step_back(edit self) {
 
 // Only the steps that have landed come back, and none do from a slab that was matched.
 fn Model.leave_and_come_back(edit self) {
-  if @lit(@landed) == @fossils.size { @landed.clear() }
+  if @lit(@landed) == @fossils.size {
+    @landed.clear()
+    @is_hinted = false
+  }
+
+  @wants_hint = false
   @waiting.clear()
   @quarters = 0
   @has_stopped = not @landed.is_empty()
@@ -76,13 +90,13 @@ fn Model.leave_and_come_back(edit self) {
 
 fn Model.stars(self) -> Int {
   if @lit(@landed) < @fossils.size { return 0 }
-  if @landed.size > @fossils.size { return 1 }
+  if @landed.size > @fossils.size or @is_hinted { return 1 }
   if @has_stopped { 2 } else { 3 }
 }
 
 // A player who mostly keeps to the dance, a little out, and now and then blunders or steps back.
 // Returns the stars, once the game and the model have agreed after everything that happened.
-fn play(slab: Run, seed: Int, takes_breaks: Bool = false) -> Int {
+fn play(slab: Run, seed: Int, takes_breaks: Bool = false, takes_hints: Bool = false) -> Int {
   var rng = random.new(seed)
   var game = Rehearsal(slab), model = Model { start: slab.start, fossils: slab.prints() }
   for _ in 0..8 * slab.steps.size {
@@ -94,8 +108,14 @@ fn play(slab: Run, seed: Int, takes_breaks: Bool = false) -> Int {
     }
 
     if takes_breaks and rng.chance(0.05) {
-      game = Rehearsal.resumed(slab, game.landed.walk.moves())
+      game = Rehearsal.resumed(slab, game.landed.walk.moves(), is_hinted: game.is_hinted)
       model.leave_and_come_back()
+    }
+
+    if takes_hints and rng.chance(0.1) {
+      game.ask_for_hint()
+      model.wants_hint = true
+      if model.shows_hint() { model.is_hinted = true }
     }
 
     match rng.below(20) {
@@ -113,9 +133,12 @@ fn play(slab: Run, seed: Int, takes_breaks: Bool = false) -> Int {
         before = model.landed.size
         model.wait(quarters, held)
         expect game.advance(F64(quarters) / 4.0, held) == (model.landed.size > before)
+        if game.hint == :awaited { game.ask_for_hint() }
+        if model.shows_hint() { model.is_hinted = true }
       }
     }
 
+    expect (game.hint is :shown(_)) == model.shows_hint() and game.is_hinted == model.is_hinted
     expect game.landed.walk.moves() == model.landed
     expect game.landed.claimed == model.claims(model.landed)
     expect game.planned.walk.moves() == model.landed + model.waiting
@@ -144,6 +167,10 @@ test "so does one that's left now and then, and come back to" (
   seed: Int,
 ) {
   _ = play(Run.record(start, dance), seed, takes_breaks: true)
+}
+
+test "so does one with hints as well" (start: Pose, dance: Dance, seed: Int) {
+  _ = play(Run.record(start, dance), seed, takes_breaks: true, takes_hints: true)
 }
 
 // Its second lap is just beside its first, so most footfalls have two prints to choose from.

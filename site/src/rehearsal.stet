@@ -5,6 +5,7 @@ import ./attempt {
   replays_the_same,
 }
 import ./gait { Move, Pose }
+import ./hints { Hint, hint_for }
 import ./link { most_steps }
 import ./run { Run }
 
@@ -14,12 +15,19 @@ pub table Award | stars: Int | title: Str    | condition: Str {
   unbroken      | 3          | "Unbroken"    | "Leave no stray step, and never stop."
 }
 
+// A hint that's asked for while steps are under way waits for them to land.
+pub type HintStatus = unasked | awaited | shown(Hint)
+
 pub type Rehearsal {
   // `planned` has every step that's been asked for, and `landed` has those that are over.
   pub readonly planned: Attempt,
   pub readonly landed: Attempt,
   part_of_step: F64 = 0.0,
   has_stopped: Bool = false,
+  pub readonly hint: HintStatus = :unasked,
+
+  // Whether this walk has ever been shown a hint. Nothing takes that back.
+  pub readonly is_hinted: Bool = false,
 }
   // What lands is what was planned: the same footfalls, which light the same prints.
   claim @landed.leads_to(@planned) and @planned.claimed.size <= @landed.claimed.size + 2
@@ -35,9 +43,17 @@ pub type Rehearsal {
   claim if @landed.claimed.size == @planned.claimed.size {
     @part_of_step == 0.0 and (@has_stopped or @landed.claimed.is_empty() or @landed.is_matched())
   }
+  // A hint that shows has been paid for, and is for where the animal now stands on its slab.
+  claim if @hint is :shown(hint) {
+    @is_hinted
+      and @landed.claimed.size == @planned.claimed.size
+      and not @landed.is_matched()
+      and hint == hint_for(@landed)
+  }
 
 pub fn Rehearsal.new(slab: Run) -> Rehearsal {
   claim result.planned.slab == slab and result.planned.claimed.is_empty() and not result.has_stopped
+  claim result.hint == :unasked and not result.is_hinted
 
   Rehearsal { planned: Attempt(slab), landed: Attempt(slab) }
 }
@@ -54,23 +70,26 @@ pub fn Rehearsal.in_mud(start: Pose, moves: [Move]) -> Rehearsal {
 
 // A walk of these moves that's been left, and come back to. That counts as a stop. A walk that
 // matches the slab is over, so it's begun afresh, and no stars come of it.
-pub fn Rehearsal.resumed(slab: Run, moves: [Move]) -> Rehearsal {
+pub fn Rehearsal.resumed(slab: Run, moves: [Move], is_hinted: Bool = false) -> Rehearsal {
   claim result.landed.slab == slab and not result.is_moving() and result.award() is none
-  claim result.has_stopped == (result.landed.claimed.size > 0)
+  claim result.has_stopped == (result.landed.claimed.size > 0) and result.hint == :unasked
+  claim result.is_hinted == (is_hinted and not replay(slab, moves).is_matched())
 
   walked = replay(slab, moves)
   if walked.is_matched() { return Rehearsal(slab) }
-  Rehearsal { planned: walked, landed: walked, has_stopped: not moves.is_empty() }
+  Rehearsal { planned: walked, landed: walked, has_stopped: not moves.is_empty(), is_hinted }
 }
 
-// The moves that have landed are all it takes to bring back an unfinished walk. It has the same
-// footfalls and lit prints, and a stop is never forgotten, so the break can't earn a star.
+// The moves that have landed, and whether there was a hint, are all it takes to bring back an
+// unfinished walk. It has the same footfalls and lit prints, and neither a stop nor a hint is
+// forgotten, so the break can't earn a star.
 pub proof fn comes_back_as_it_was_left(left: Rehearsal) {
-  spec back = Rehearsal.resumed(left.landed.slab, left.landed.walk.moves())
+  spec back =
+    Rehearsal.resumed(left.landed.slab, left.landed.walk.moves(), is_hinted: left.is_hinted)
 
   require not left.landed.is_matched()
 
-  claim back.landed == left.landed
+  claim back.landed == left.landed and back.is_hinted == left.is_hinted
   claim if left.has_stopped { back.has_stopped }
 
   replays_the_same(left.landed)
@@ -102,7 +121,7 @@ pub fn Rehearsal.can_go_on(self) -> Bool {
 pub fn Rehearsal.ask(edit self, move: Move) {
   spec asked = old @planned.claimed.size
   claim never panics
-  claim identical(self, Rehearsal { ..old self, planned: @planned })
+  claim identical(self, Rehearsal { ..old self, planned: @planned, hint: :unasked })
   claim (old @planned).leads_to(@planned)
   claim if asked <= @landed.claimed.size + 1 and (old self).can_go_on() {
     @planned.claimed.size == asked + 1 and @planned.walk.steps[asked].move == move
@@ -110,6 +129,7 @@ pub fn Rehearsal.ask(edit self, move: Move) {
     @planned.claimed.size == asked
   }
 
+  @hint = :unasked
   if @steps_ahead() < 2 and @can_go_on() { @planned.step(move) }
 }
 
@@ -121,6 +141,8 @@ pub fn Rehearsal.advance(edit self, beats: F64, onward: Move?) -> Bool {
   claim result == (is_walking and not (old @part_of_step + beats < 1.0))
   claim @landed.claimed.size == old @landed.claimed.size + Int(result)
   claim if result { not (@part_of_step < 0.0) }
+  claim @is_hinted == old @is_hinted
+  claim @hint == old @hint or (onward is not none and @hint == :unasked)
 
   // A foot in the air keeps the time that has gone by, so it can't hang there.
   claim if is_walking and not result { identical(@part_of_step, old @part_of_step + beats) }
@@ -161,6 +183,11 @@ pub fn Rehearsal.step_back(edit self) {
   // Only going all the way back to the start makes up for a stop.
   claim @has_stopped == (@landed.claimed.size > 0)
 
+  // That doesn't make up for a hint, though the hint itself goes with any step that does.
+  claim @is_hinted == old @is_hinted
+  claim @hint == if (old @planned).claimed.is_empty() { old @hint } else { HintStatus.unasked }
+
+  if not @planned.claimed.is_empty() { @hint = :unasked }
   if not @is_moving() { @landed.step_back() }
   proof later_steps_stray(@landed, @planned)
   @planned = @landed
@@ -168,11 +195,28 @@ pub fn Rehearsal.step_back(edit self) {
   @has_stopped = not @landed.claimed.is_empty()
 }
 
+pub fn Rehearsal.ask_for_hint(edit self) {
+  claim identical(self, Rehearsal { ..old self, hint: @hint, is_hinted: @is_hinted })
+  claim (@hint == :awaited) == @is_moving()
+  claim (@hint is :shown(_)) == (not @is_moving() and not @landed.is_matched())
+  claim @is_hinted == (old @is_hinted or @hint is :shown(_))
+
+  if @is_moving() {
+    @hint = :awaited
+  } else if @landed.is_matched() {
+    // There's nothing left to light. That goes for the mud too.
+    @hint = :unasked
+  } else {
+    @hint = :shown(hint_for(@landed))
+    @is_hinted = true
+  }
+}
+
 pub fn Rehearsal.award(self) -> Award? {
   claim (result is not none) == (@landed.is_matched() and not @landed.slab.is_empty())
   claim if result is some(award) {
     award.stars
-      == if @landed.walk.steps.size > @landed.slab.steps.size {
+      == if @is_hinted or @landed.walk.steps.size > @landed.slab.steps.size {
         1
       } else if @has_stopped {
         2
@@ -186,12 +230,13 @@ pub fn Rehearsal.award(self) -> Award? {
 
   proof later_steps_stray(@landed, @planned)
   if @landed.slab.is_empty() or not @landed.is_matched() { return none }
-  if @landed.stray_count() > 0 { return Award.matched }
+  if @is_hinted or @landed.stray_count() > 0 { return Award.matched }
   if @has_stopped { Award.sure_footed } else { Award.unbroken }
 }
 
-// A player who keeps to the recorded moves is never turned away, and gets at least two stars. That
-// holds however the frames fall, and whatever else was tried and taken back.
+// A player who keeps to the recorded moves is never turned away, and gets at least two stars
+// unless there was a hint. That holds however the frames fall, and whatever else was tried and
+// taken back.
 pub proof fn recorded_moves_match(rehearsal: Rehearsal) {
   spec total = rehearsal.planned.slab.steps.size
 
@@ -199,7 +244,7 @@ pub proof fn recorded_moves_match(rehearsal: Rehearsal) {
 
   claim rehearsal.can_go_on() == (rehearsal.planned.claimed.size < total)
   claim if rehearsal.landed.claimed.size == total {
-    rehearsal.award() is some(award) and award.stars >= 2
+    rehearsal.award() is some(award) and (award.stars >= 2 or rehearsal.is_hinted)
   }
 
   faithful_steps_light_their_own(rehearsal.planned)
@@ -218,6 +263,7 @@ pub fn play_through(slab: Run) -> Rehearsal {
   for at in 0..slab.steps.size {
     invariant rehearsal.planned.slab == slab and rehearsal.planned.is_faithful()
     invariant rehearsal.landed.claimed.size == at and not rehearsal.has_stopped
+    invariant not rehearsal.is_hinted
     invariant not (rehearsal.part_of_step < 0.0)
     invariant rehearsal.planned.claimed.size == min(at + 1, slab.steps.size)
 

@@ -69,6 +69,27 @@ test "a walk that matches its slab, or goes on past the match, doesn't come back
   expect Rehearsal.resumed(slab, List.filled(each(3, 4), ahead)) == Rehearsal(slab)
 }
 
+test "a hint leaves one star, even after going back to the start" {
+  var rehearsal = Rehearsal(slab)
+  walk(edit rehearsal, [ahead])
+  rehearsal.ask_for_hint()
+  rehearsal.step_back()
+  expect rehearsal.hint == :unasked and rehearsal.beat() == 0.0
+  for _ in 0..3 { _ = rehearsal.advance(1.0, ahead) }
+  expect rehearsal.award() == Award.matched
+}
+
+test "a hint that goes before it's shown costs nothing" {
+  var rehearsal = Rehearsal(slab)
+  rehearsal.ask(ahead)
+  rehearsal.ask_for_hint()
+  expect rehearsal.hint == :awaited
+  if each(true, false) { rehearsal.ask(ahead) } else { rehearsal.step_back() }
+  expect rehearsal.hint == :unasked
+  for _ in 0..3 { _ = rehearsal.advance(1.0, ahead) }
+  expect rehearsal.award() == Award.unbroken
+}
+
 test "every exhibit can be played for three stars" {
   expect play_through(each(Exhibit.all).slab()).award() == Award.unbroken
 }
