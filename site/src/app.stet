@@ -68,7 +68,7 @@ view Panel() {
       <p>{game.venue.caption()}</p>
     </hgroup>
     if game.show is some(show) and game.rehearsal.award() is some(award) {
-      <Program show={show} award={award}/>
+      <Program show={show} award={award} is_hinted={game.rehearsal.is_hinted}/>
       <Onward/>
     } else {
       if game.venue == :mud {

@@ -14,6 +14,11 @@ p { margin: 0 }
 .buttons { display: grid; grid-template-columns: 1fr 1fr; gap: 0.5rem }
 .buttons .primary { grid-column: 1 / -1 }
 
+/* Every answer fits in the same room, so no button moves when one comes or goes. */
+.hint, .answer { display: flex; align-items: center; gap: 0.6rem }
+.hint button { flex: none }
+.answer { flex: 1; justify-content: space-between; min-height: 2.75rem; font-size: 0.875rem; line-height: 1.25 }
+
 /* On a phone, what's needed while playing comes straight after the slab. */
 @media (max-width: 50rem) {
   .tally, .buttons, .advice { order: -1 }

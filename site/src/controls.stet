@@ -77,10 +77,11 @@ pub view Controls() {
     <button disabled={@is_at_start} on.click={game.step_back()}>
       <Icon name={icons.undo_2}/>"Step back"
     </button>
-    <button disabled={@is_at_start} on.click={game.start_over()}>
+    <button disabled={@is_at_start and not game.rehearsal.is_hinted} on.click={game.start_over()}>
       <Icon name={icons.rotate_ccw}/>"Start over"
     </button>
   </div>
+  if game.venue != :mud { <Hints/> }
   <div class="row">
     <span class="muted">"Beat"</span>
     <div class="segmented end" role="group" aria-label="Beat">
@@ -88,6 +89,29 @@ pub view Controls() {
         <button aria-pressed={tempo == game.tempo} on.click={game.set_tempo(tempo)}>
           {tempo.label}
         </button>
+      }
+    </div>
+  </div>
+}
+
+view Hints() {
+  <div class="hint">
+    <button on.click={game.ask_for_hint()}><Icon name={icons.lightbulb}/>"Hint"</button>
+    <div class="answer" aria-live="polite">
+      match game.rehearsal.hint {
+        :unasked if game.rehearsal.is_hinted =>
+          <p class="muted">"This walk has had a hint, so it earns one star at most."</p>
+        :unasked => <p class="muted">"With a hint, this walk earns one star at most."</p>
+        :awaited => <p>"The hint will come once your steps have landed."</p>
+        :shown(:onward(lead)) if game.aim == lead.move =>
+          <p>"The ringed print is next, and you're aimed at it."</p>
+        :shown(:onward(_)) => <p>"The ringed print is next. Ask again to aim at it."</p>
+        :shown(:back(steps)) => {
+          <p>"Found no way on from here."</p>
+          <button on.click={game.step_back(times: steps)}>
+            "Go back {steps.with_noun("step", "steps")}"
+          </button>
+        }
       }
     </div>
   </div>

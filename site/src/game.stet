@@ -73,10 +73,22 @@ pub fn hold(what: Hold) {
 pub fn let_go(what: Hold) { _ = @holds.swap_remove(what) }
 fn stop_walking() { @holds.clear() }
 
-pub fn step_back() {
+pub fn step_back(times: Int = 1) {
   stop_walking()
-  @rehearsal.step_back()
+  for _ in 0..times { @rehearsal.step_back() }
   keep_the_walk()
+}
+
+pub fn ask_for_hint() {
+  stop_walking()
+  match @rehearsal.hint {
+    :unasked => {
+      @rehearsal.ask_for_hint()
+      keep_the_walk()
+    }
+    :shown(:onward(lead)) => rein(lead.move)
+    :shown(:back(_)) | :awaited => {}
+  }
 }
 
 // A slab can be walked again, but a dance in the mud would be gone for good, so that asks first.
@@ -180,6 +192,7 @@ fn rehearse(seconds: F64) {
 }
 
 fn land() {
+  if @rehearsal.hint == :awaited { @rehearsal.ask_for_hint() }
   keep_the_walk()
   last = @rehearsal.landed.claimed.size - 1
   if @rehearsal.landed.claimed[last] is none {

@@ -4,7 +4,7 @@ import widgets/shortcuts { Command }
 import ./game
 import ./steering { Nudge }
 
-pub type Order = nudge(Nudge) | step_back | start_over
+pub type Order = nudge(Nudge) | step_back | start_over | hint
 
 pub const commands: List<Command<Order>> = [
   Command { id: :nudge(:faster), label: "Faster", keys: "up" },
@@ -13,6 +13,7 @@ pub const commands: List<Command<Order>> = [
   Command { id: :nudge(:right), label: "Turn right", keys: "right" },
   Command { id: :step_back, label: "Step back", keys: "z" },
   Command { id: :start_over, label: "Start over", keys: "r" },
+  Command { id: :hint, label: "Hint", keys: "h" },
 ]
 
 var listener = shortcuts.Listener()
@@ -35,6 +36,9 @@ pub fn press(event: KeyEvent) {
     :nudge(way) => game.nudge(way)
     :step_back => game.step_back()
     :start_over => game.start_over()
+
+    // A key that's held a little too long has still only asked once.
+    :hint => if game.venue != :mud and not event.repeat { game.ask_for_hint() }
   }
 }
 

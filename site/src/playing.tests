@@ -56,3 +56,29 @@ pub fn open_straight_slab(pace: Pace) -> BrowserTab {
   slab = Run.record(Pose { x: 300, y: 400, heading: 0 }, [Move { pace, turn: 0 }; 4])
   open_page("/?slab={link.encode(slab)}")
 }
+
+// The middle of the hint's ring, or "no ring".
+pub fn ring(tab: BrowserTab) -> Text {
+  if tab.count(css(".ring")) == 0 { return "no ring" }
+  ["cx", "cy"].map(name => tab.attribute(css(".ring"), name) else panic("no {name}")).join(", ")
+}
+
+pub fn offer(tab: BrowserTab) -> List<Text> { tab.texts(css(".answer button")) }
+
+// Takes the hinted step until the slab is matched, and returns how many steps that was.
+pub fn follow_the_hints(tab: BrowserTab) -> Int {
+  strays = tab.count(css(".scuff"))
+  var steps = 0
+  while not tab.is_visible("Dance recovered") {
+    expect tab.count(css(".scuff")) == strays and steps < 40
+    for key in ["h", "h", "space"] {
+      tab.press(key)
+      expect tab.count(css(".ring")) == Int(key == "h")
+    }
+
+    wait(1100ms)
+    steps += 1
+  }
+
+  steps
+}

@@ -12,6 +12,7 @@ stop { stop-color: var(--glow) }
 .left .halo { fill: url(#left-glow) }
 .right .halo { fill: url(#right-glow) }
 
+.ring { fill: none; stroke: white; stroke-width: 5; filter: drop-shadow(0 0 3px #150f0c) }
 .leader { stroke: white; stroke-width: 2; stroke-linecap: round }
 
 .pile {

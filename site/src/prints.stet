@@ -34,6 +34,11 @@ pub view Fossil(print: Print, is_lit: Bool) {
   </g>
 }
 
+// Marks the print that a hint points to. It's wide enough to go around a pile's number.
+pub view Ring(print: Print) {
+  <circle class="ring" cx={print.x} cy={print.y} r="40"/>
+}
+
 // Says how many prints each pile holds. A number that has had to move has a line to its pile.
 pub view PileNumbers(prints: [Print]) {
   live heaped = piles(prints).filter(pile => pile.size > 1)

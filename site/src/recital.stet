@@ -38,7 +38,7 @@ view Ribbon(points: [Point]) {
   }
 }
 
-pub view Program(show: Performance, award: Award) {
+pub view Program(show: Performance, award: Award, is_hinted: Bool) {
   <div role="status">
     <h3>"Dance recovered"</h3>
     <ul class="awards">
@@ -49,7 +49,10 @@ pub view Program(show: Performance, award: Award) {
             if is_earned { "★" } else { "☆" }
           </span>
           <strong>{possible.title}</strong>
-          <small>{possible.condition}</small>
+          <small>
+            {possible.condition}
+            if is_hinted and not is_earned { " Missed because you took a hint." }
+          </small>
         </li>
       }
     </ul>

@@ -9,7 +9,7 @@ import ./gait { Pose }
 import ./game
 import ./geometry { Place }
 import ./posture { Posture }
-import ./prints { Fossil, Fossils, Glows, PileNumbers, Scuffs, foot_shape }
+import ./prints { Fossil, Fossils, Glows, PileNumbers, Ring, Scuffs, foot_shape }
 import ./recital { Dance }
 import ./stone { Stone }
 import ./touch { Touch }
@@ -98,6 +98,9 @@ view Walk() {
     life={@life}
     display={game.poise.display}
   />
+  if game.rehearsal.hint is :shown(:onward(lead)) {
+    <Ring print={@attempt.slab.steps[lead.fossil].print}/>
+  }
   if game.rehearsal.can_go_on() {
     <Aim from={@planned.walk.end()}/>
   }
