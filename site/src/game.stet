@@ -144,10 +144,11 @@ task follow_the_cache {
 fn on_arrival() -> Rehearsal {
   slab = @venue.slab()
   if @venue == :mud { return Rehearsal.in_mud(slab.start, mud.kept()) }
-  Rehearsal.resumed(slab, walks.kept(@venue))
+  saved = walks.kept(@venue)
+  Rehearsal.resumed(slab, saved.moves, is_hinted: saved.is_hinted)
 }
 
-fn keep_the_walk() { walks.keep(@venue, @rehearsal.landed) }
+fn keep_the_walk() { walks.keep(@venue, @rehearsal) }
 
 task keep_the_mud {
   restart on @rehearsal.planned

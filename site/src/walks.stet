@@ -2,13 +2,17 @@
 //
 // Each has a key of its own, and not a place in a slot, so that a save that fails can be taken out
 // without harming the others.
-import json
+import json { Json }
 
-import ./attempt { Attempt }
 import ./gait { Move }
 import ./link
+import ./rehearsal { Rehearsal }
 import ./run { Run }
 import ./venue { Venue }
+
+// These are saved together, so that the steps can never come back without their hint.
+pub data Saved { moves: List<Move>, is_hinted: Bool }
+Saved is Json
 
 // The key spells out the whole slab, so no walk can come back on another. An exhibit is told from
 // a link to the same dance, where the walk would have kept no stars.
@@ -16,16 +20,22 @@ fn key_for(venue: Venue, slab: Run) -> Text {
   "{if venue is :exhibit(_) { "exhibit" } else { "find" }}-walk/{link.encode(slab)}"
 }
 
-pub fn kept(venue: Venue) -> List<Move> {
-  saved = Storage.get(:session, key_for(venue, venue.slab())) else return []
-  json.try_decode<List<Move>>(saved) else []
+pub fn kept(venue: Venue) -> Saved {
+  text = Storage.get(:session, key_for(venue, venue.slab())) else "[]"
+
+  // Before there were hints, a walk was saved as just its moves.
+  json.try_decode<Saved>(text)
+    else Saved { moves: json.try_decode<List<Move>>(text) else [], is_hinted: false }
 }
 
-// Forgets the walk if it's at its start or its end. Mud has no prints, so it counts as matched.
-pub fn keep(venue: Venue, attempt: Attempt) {
+// Forgets the walk if it's at its end, or at its start and unhinted. Mud has no prints, so it
+// counts as matched.
+pub fn keep(venue: Venue, rehearsal: Rehearsal) {
+  attempt = rehearsal.landed
   key = key_for(venue, attempt.slab)
-  is_half_done = not attempt.walk.is_empty() and not attempt.is_matched()
-  if is_half_done and Storage.set(:session, key, json.encode(attempt.walk.moves())) { return }
+  saved = Saved { moves: attempt.walk.moves(), is_hinted: rehearsal.is_hinted }
+  is_half_done = (not attempt.walk.is_empty() or rehearsal.is_hinted) and not attempt.is_matched()
+  if is_half_done and Storage.set(:session, key, json.encode(saved)) { return }
 
   // If there was no room, the save before it has to go too, since that isn't the walk that's left.
   _ = Storage.set(:session, key, none)

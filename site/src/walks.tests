@@ -3,7 +3,9 @@ import test_tabs { BrowserTab, css, wait }
 
 import ./attempt { replay }
 import ./collection { Exhibit }
-import ./playing { ask_for, dance, dance_without_stopping, open_page, tally, twirl }
+import ./playing {
+  ask_for, dance, dance_without_stopping, follow_the_hints, open_page, ring, tally, twirl,
+}
 
 with test_tabs
 
@@ -99,7 +101,79 @@ test "a saved walk that's unreadable, or that matches its slab, gives a fresh sl
   expect tab.is_enabled("Step back")
 }
 
-type Happening = step | stray | step_back | start_over | reload | go_elsewhere | visit_the_mud
+fn is_hinted(tab: BrowserTab) -> Bool {
+  not tab.is_visible("With a hint, this walk earns one star at most.")
+}
+
+fn stars_for_the_stroll(tab: BrowserTab) -> Int {
+  dance_without_stopping(tab, stroll)
+  wait(1500ms)
+  tab.count(css(".earned"))
+}
+
+test "a hint outlasts a reload and stepping back, until Try again, and better stars stay" {
+  tab = open_page()
+  tab.press("h")
+  tab.reload()
+  expect ring(tab) == "no ring" and tab.is_enabled("Start over")
+  dance(tab, stroll[..1])
+  tab.click("Step back")
+  if each(false, true) { tab.reload() }
+  expect stars_for_the_stroll(tab) == 1
+
+  // A hint that's awaited as the slab is matched never comes.
+  tab.click("Try again")
+  dance_without_stopping(tab, stroll)
+  tab.press("h")
+  wait(1500ms)
+  expect ring(tab) == "no ring" and tab.count(css(".earned")) == 3
+  expect tab.stored_keys(:session).is_empty()
+
+  tab.click("Try again")
+  expect follow_the_hints(tab) == 8 and tab.count(css(".earned")) == 1
+  tab.click("Slabs")
+  expect tab.texts(css(".current .stars")) == ["★★★"]
+}
+
+test "an awaited hint is kept once it shows, and so is one that offers to go back" {
+  tab = open_page()
+  ask_for(tab, each(stroll[0], Move { pace: 20, turn: 120 }))
+  tab.press("h")
+  wait(1100ms)
+  tab.reload()
+  tab.click("Step back")
+  expect stars_for_the_stroll(tab) == 1
+}
+
+test "a walk that was saved before there were hints comes back unhinted" {
+  tab = open_page()
+  key = key_for(:exhibit(:stroll), Exhibit.stroll.slab())
+  tab.store(:session, key, `[{"pace":80,"turn":0}]`)
+  tab.reload()
+  expect tally(tab) == "1 of 8 prints lit, 0 stray steps"
+  tab.click("Step back")
+  expect stars_for_the_stroll(tab) == 3
+}
+
+test "with no room to save a hint, the walk doesn't come back without it" {
+  tab = open_page()
+  dance(tab, stroll[..1])
+  tab.set_storage_full(true)
+  tab.press("h")
+  expect ring(tab) == "450, 358"
+  tab.reload()
+  expect tally(tab) == "0 of 8 prints lit, 0 stray steps" and not is_hinted(tab)
+}
+
+type Happening =
+  | step
+  | stray
+  | step_back
+  | start_over
+  | reload
+  | go_elsewhere
+  | visit_the_mud
+  | hint
 
 // The second slab is the first as a link, and the third is that link cut short.
 test "each of two tabs has, on each slab, just the walk that it left there" {
@@ -110,11 +184,12 @@ test "each of two tabs has, on each slab, just the walk that it left there" {
   names = ["stroll", link.encode(slabs[1]), link.encode(slabs[2])]
   tabs = [open_page(), open_page()]
   var at = [0, 0], walks = List.filled(2, List.filled(3, List<Move>()))
+  var hinted = [[false; 3]; 2]
   for _ in 0..50 {
     who = rng.below(2)
     tab = tabs[who]
     edit walk = walks[who][at[who]]
-    match if rng.chance(0.3) { Happening.step } else { Happening.all[rng.below(7)] } {
+    match if rng.chance(0.3) { Happening.step } else { Happening.all[rng.below(8)] } {
       :step if walk.size < 5 => {
         dance(tab, [stroll[walk.size]])
         walk.push(stroll[walk.size])
@@ -130,6 +205,11 @@ test "each of two tabs has, on each slab, just the walk that it left there" {
       :start_over => {
         tab.press("r")
         walk.clear()
+        hinted[who][at[who]] = false
+      }
+      :hint => {
+        tab.press("h")
+        hinted[who][at[who]] = true
       }
       :reload => tab.reload()
       :go_elsewhere => {
@@ -147,6 +227,7 @@ test "each of two tabs has, on each slab, just the walk that it left there" {
 
     left = replay(slabs[at[who]], walks[who][at[who]])
     hips = left.walk.end()
+    expect is_hinted(tab) == hinted[who][at[who]]
     expect tab.count(css(".lit")) == left.lit_count()
     expect tab.count(css(".scuff")) == left.stray_count()
     expect stance(tab)[0] == "translate({hips.x}.0 {hips.y}.0) rotate({hips.heading}.0)"
