@@ -21,7 +21,12 @@ p { margin: 0 }
 
 /* On a phone, what's needed while playing comes straight after the slab. */
 @media (max-width: 50rem) {
-  .tally, .buttons, .advice { order: -1 }
-  .buttons { grid-template-columns: 1fr auto auto; order: -2 }
+  .tally, .advice { order: -1 }
+  .buttons { grid-template-columns: 1fr auto auto }
+  .buttons, .hint { order: -4 }
+  .hint { margin-block: -0.7rem }
+
+  /* The advice is off the screen, so the warning comes up to where it can be seen. */
+  .advice.stuck { order: -3 }
   .buttons .primary { grid-column: auto }
 }

@@ -21,9 +21,9 @@ pub view Advice() {
   live foot = @planned.walk.end().footfall(game.aim)
 
   // This follows `planned` alone, so it's worked out once a step, and not on every frame.
-  live is_stuck = not is_any_in_reach(@planned)
+  live is_stuck = not @planned.is_matched() and not is_any_in_reach(@planned)
 
-  <p class="advice {@foot.side.name}" aria-live="polite">
+  <p class="advice {@foot.side.name}" class.stuck={@is_stuck} aria-live="polite">
     if @planned.is_matched() {
       <span>"Here comes the last step."</span>
     } else {
@@ -107,7 +107,7 @@ view Hints() {
           <p>"The ringed print is next, and you're aimed at it."</p>
         :shown(:onward(_)) => <p>"The ringed print is next. Ask again to aim at it."</p>
         :shown(:back(steps)) => {
-          <p>"Found no way on from here."</p>
+          <p>"No way on was found."</p>
           <button on.click={game.step_back(times: steps)}>
             "Go back {steps.with_noun("step", "steps")}"
           </button>

@@ -33,7 +33,12 @@ pub view Help(on.close) {
       </p>
       <p>
         "A print lights when the proper foot lands within {reach} cm and {twist}° of it. If no print "
-        "is in reach, step back and try another way."
+        "is in reach, the advice says so. Step back and try another way, or take a hint."
+      </p>
+      <p>
+        "A hint rings the next print of a way to finish, and asking again aims at it. If it finds no "
+        "way, it offers to go back to where it finds one. A walk that has had a hint earns one star "
+        "at most, until you start over."
       </p>
       <p>
         "Prints within {pile_reach} cm of each other make a pile. A number such as ×3 says how many "

@@ -1,5 +1,5 @@
 // Hints, as the page gives them.
-import test_tabs { css, wait }
+import test_tabs { css, open_blank_tab, wait }
 
 import ./collection { Exhibit }
 import ./gait { Move }
@@ -161,4 +161,50 @@ test "the mud has no hints and no warning, and H doesn't even end held walking t
   tab.press("h")
   expect tab.count(css(".fossil")) == 3 and ring(tab) == "no ring"
   expect not tab.is_visible("Hint") and not is_warned(tab)
+}
+
+test "the hints lead through the piles of a slab that was danced into the edge" {
+  set_time_limit(120s)
+  straight_on = [Move { pace: 60, turn: 0 }; 40]
+  tab = open_page("/?slab=mud")
+  dance(tab, straight_on)
+  expect not tab.is_visible("Hint") and not is_warned(tab)
+  tab.click("Turn it to stone")
+  dance(tab, straight_on[..13])
+  tab.press("h")
+  expect ring(tab) == "1010, 414" and follow_the_hints(tab) == 27
+}
+
+test "on a phone, the slab, the Hint button, its answer and the warning all show at once" {
+  set_time_limit(120s)
+  tab = open_blank_tab()
+  tab.set_frame_rate(10)
+  if each(true, false) { tab.add_touch_screen() }
+  tab.resize(390, 800)
+  tab.visit("/")
+  button = tab.bounding_box("Hint")
+  for is_stuck in [false, true] {
+    tab.click("Hint")
+    expect offer(tab).size == Int(is_stuck) and is_warned(tab) == is_stuck
+    for part in [".scene", ".hint", ".answer p", if is_stuck { ".advice" } else { ".tally p" }] {
+      for box in tab.bounding_boxes(css(part)) {
+        expect box.y >= 0.0 and box.y + box.height <= 800.0 and box.x + box.width <= 390.0
+      }
+    }
+
+    expect tab.bounding_box("Hint") == button and not tab.overflows_horizontally(css("html"))
+    for _ in 0..8 { tab.press("right") }
+    tab.press("space")
+    wait(1100ms)
+  }
+}
+
+test "Help explains hints, and lists their key" {
+  tab = open_page()
+  tab.click("Help")
+  expect tab.has_text(css("dialog"), "A walk that has had a hint earns one star at most")
+  expect tab.has_text(css("dialog dl"), "Hint")
+  tab.press("h")
+  tab.click("Back to the slab")
+  expect ring(tab) == "no ring"
 }

@@ -7,7 +7,7 @@ import ./collection { Exhibit }
 import ./gait { Move, Pace, Pose }
 import ./geometry { Point, turn_between }
 import ./link
-import ./playing { ask_for, dance, open_page, tally, twirl }
+import ./playing { ask_for, dance, open_page, ring, tally, twirl }
 import ./run { Run }
 
 with test_tabs
@@ -204,6 +204,21 @@ test "so can those of piles that are only 11 cm apart" {
   )
   expect tab.texts(css(".pile")) == ["×12", "×12", "×2", "×2", "×3", "×3"]
   expect tab.count(css(".leader")) >= 4
+  expect_readable(tab)
+}
+
+test "a hint's ring is above the animal, and leaves its pile's number to be read" {
+  set_time_limit(120s)
+  tab = open_on_each_screen("012c01860000" + "3c78".repeat(40))
+  tab.click("Quick")
+  for _ in 0..13 {
+    tab.press("space")
+    wait(700ms)
+  }
+
+  tab.press("h")
+  expect ring(tab) == "1010, 414" and numbers(tab).has("×14 at 1010.0 414.0")
+  expect tab.count(css(".dinosaur ~ .ring")) == 1 and tab.count(css(".ring ~ .pile")) == 2
   expect_readable(tab)
 }
 
