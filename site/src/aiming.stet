@@ -1,6 +1,5 @@
 // Finds the pace and the turn that put a foot in a print.
 import ./gait { Move, Pose, Print, Turn, fastest, slowest }
-import ./geometry { turn_between }
 import ./matching { choose, is_over, reach, squared_distance, twist }
 
 // A centimeter more of pace moves the foot by no more than this, apart from rounding, which can add
@@ -12,6 +11,8 @@ const rounding = 2.0
 // its squared distance, and of `toe_weight` times the square of the degrees that it's out by.
 pub fn best_move(from: Pose, fossils: [Print], lit: [Int?], target: Int, toe_weight: F64) -> Move? {
   require 0 <= target < fossils.size
+  claim never panics
+  claim terminates
   claim if result is some(move) { choose(from.footfall(move), fossils, lit) == some(target) }
 
   fossil = fossils[target]
@@ -19,7 +20,7 @@ pub fn best_move(from: Pose, fossils: [Print], lit: [Int?], target: Int, toe_wei
 
   // The toes turn just as the hips do, whatever the pace.
   straight = from.footfall(Move { pace: slowest, turn: 0 })
-  true_turn = turn_between(F64(straight.angle), F64(fossil.angle)).round().to_int_clamped()
+  true_turn = (fossil.angle - straight.angle + 180).floor_mod(360) - 180
 
   var best: Move? = none, least_misfit = F64.infinity()
   for i in 0..=2 * twist {

@@ -213,7 +213,7 @@ pub fn retrace(slab: Run) -> Attempt {
 }
 
 // A foot that lands exactly in the first dark print claims that one.
-proof fn claims_its_own(fossils: [Print], claimed: [Int?], at: Int) {
+pub proof fn claims_its_own(fossils: [Print], claimed: [Int?], at: Int) {
   require 0 <= at < fossils.size and not claimed.has(some(at))
   require every i in 0..at { claimed.has(some(i)) }
   claim choose(fossils[at], fossils, claimed) == some(at)

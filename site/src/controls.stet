@@ -99,12 +99,14 @@ view Hints() {
     <button on.click={game.ask_for_hint()}><Icon name={icons.lightbulb}/>"Hint"</button>
     <div class="answer" aria-live="polite">
       match game.rehearsal.hint {
-        :unasked if game.rehearsal.is_hinted =>
-          <p class="muted">"This walk has had a hint, so it earns one star at most."</p>
+        :unasked if game.rehearsal.is_hinted => <p class="muted">
+          "This walk has had a hint, so it earns one star at most."
+        </p>
         :unasked => <p class="muted">"With a hint, this walk earns one star at most."</p>
         :awaited => <p>"The hint will come once your steps have landed."</p>
-        :shown(:onward(lead)) if game.aim == lead.move =>
-          <p>"The ringed print is next, and you're aimed at it."</p>
+        :shown(:onward(lead)) if game.aim == lead.move => <p>
+          "The ringed print is next, and you're aimed at it."
+        </p>
         :shown(:onward(_)) => <p>"The ringed print is next. Ask again to aim at it."</p>
         :shown(:back(steps)) => {
           <p>"No way on was found."</p>
