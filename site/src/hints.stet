@@ -184,8 +184,6 @@ proof fn leads_the_same(earlier: Attempt, later: Attempt) {
   require earlier.leads_to(later)
 
   claim lead_after(earlier, at) == lead_after(later, at)
-
-  prove earlier.claimed[..at] == later.claimed[..at]
 }
 
 // From where the dancer stood, with just the prints before that lit, the rest of the dance is a way

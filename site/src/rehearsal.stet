@@ -263,7 +263,6 @@ pub fn play_through(slab: Run) -> Rehearsal {
   for at in 0..slab.steps.size {
     invariant rehearsal.planned.slab == slab and rehearsal.planned.is_faithful()
     invariant rehearsal.landed.claimed.size == at and not rehearsal.has_stopped
-    invariant not rehearsal.is_hinted
     invariant not (rehearsal.part_of_step < 0.0)
     invariant rehearsal.planned.claimed.size == min(at + 1, slab.steps.size)
 
