@@ -24,7 +24,7 @@ You choose a pace and a turn for each step, and a dotted outline shows where the
 - Two dark prints are in one *pile* if their middles are 10 cm apart or less, whatever their feet and angles, or if a chain of such pairs joins them. Each pile shows how many dark prints it holds, as "×15", upright and above the animal. In the mud, every print that has landed counts. A lone print has no number, and thumbnails and the performance have none. A number that would lie on another stands beside its pile, with a line to it.
 - A step is settled once it begins, and you can aim the next while the foot is in the air.
 - Once two fingers are on the slab together, the step is called off, and no finger aims or steps until all have lifted. Steps that were already asked for go ahead. The next touch works as usual, also after an interrupted one.
-- Matching a slab earns one star, leaving no stray step two, and never stopping as well three. The browser keeps your best on each of the collection's eight slabs.
+- Matching a slab earns one star, leaving no stray step two, and never stopping as well three, so long as you take no hint. The browser keeps your best on each of the collection's eight slabs.
 - Each tab keeps the landed steps of its unfinished walk on each slab, dug-up and home-made ones too, through a reload, Back, and visits to other slabs or the mud. A new tab begins slabs afresh, though a browser's Duplicate Tab copies them. An exhibit and a link to the same dance count as two slabs, since only the exhibit keeps stars.
 - A walk comes back with the same lit prints, strays and pose, and Step back still undoes it. Steps that hadn't landed are called off, as Step back would do. Coming back counts as a stop, unless you then go back to the start. Start over forgets that slab's walk, and so does matching it.
 - If the browser's storage is full, or a saved walk is unreadable, the slab still plays, and is begun afresh when you come back. An older save never stands in for the walk that you left.
@@ -70,15 +70,23 @@ These are **proved**, for every slab and every walk.
 - The order for drawing prints has each of them once, and goes only by their places, angles and sides, so it says nothing of the dance. During a walk the lit prints go beneath the dark ones, so they never hide one that's left.
 - The prints that go into piles are the slab's dark ones, or in the mud all that the walk has made. Each is in just one pile, a chain joins any two in a pile, and prints in different piles are over 10 cm apart.
 
+*Hints* (hints, aiming, coach)
+
+- From any unfinished walk on any slab, doing just what the hints say matches it, keeps the steps that weren't gone back over, and leaves no new stray. Only the first hint can say to go back (`follow_the_hints`).
+- A hinted step lights the print that the hint names. A walk of just the recorded moves gets the next recorded move.
+- A hint goes back to the latest point from which its own search finds a way. How few ways that search misses is only tested.
+- If the coach finds a print in reach, some move lights one. That it never overlooks one, and so never warns falsely, is only tested, against trying every pace and turn.
+
 *Playing* (rehearsal, steering, touch, performance, progress)
 
-- Every slab can be matched. Its recorded moves light every print, with no stray step, however the frames fall and whatever was tried and taken back (`recorded_moves_match`). Asking for each before the last one lands earns three stars (`play_through`).
+- Every slab can be matched. Its recorded moves light every print, with no stray step, however the frames fall and whatever was tried and taken back (`recorded_moves_match`). With no hint, asking for each before the last one lands earns three stars (`play_through`).
 - A step that's asked for is taken, unless one is waiting already, the steps so far match the slab, or the mud is full. What lands is what was planned, and lights the same prints. Asking, landing and stepping back never panic.
 - Stepping back calls off the steps that haven't landed, or else undoes just the last one that has. It counts as a stop, unless it goes back to the start.
-- A match earns one star if any step strayed, two if the animal stopped, and otherwise three. Recording an award keeps the better of it and the old one, and changes no other slab's.
+- A hint only shows while the animal stands on an unmatched slab, is the one for where it stands, and marks the walk as hinted. Asking for one changes no step. It goes when a step is asked for or taken back, and no stepping, landing or stepping back takes the mark off.
+- A match earns one star if the walk was hinted or any step strayed, two if the animal stopped, and otherwise three. Recording an award keeps the better of it and the old one, and changes no other slab's.
 - A performance can only be made from an attempt that matches its slab, never from the mud, and it holds that slab's recorded dance.
 - Mud that's rebuilt from a list of moves holds just those, up to 40. Saving and loading the list is only tested.
-- An unfinished walk that's rebuilt from its landed moves has the same footfalls, lit prints and strays (`comes_back_as_it_was_left`). It has stopped if it has any step, and a stop that it had is never forgotten, so those steps earn no more stars for the break. No list of moves comes back as a match. Saving the list, and finding the right slab's, are only tested.
+- An unfinished walk that's rebuilt from its landed moves has the same footfalls, lit prints and strays (`comes_back_as_it_was_left`). It has stopped if it has any step, and a stop that it had is never forgotten, so those steps earn no more stars for the break. It's hinted just if it was. No list of moves comes back as a match. Saving the list and the mark, and finding the right slab's, are only tested.
 - A nudge goes to the next notch of the pace or the turn, and leaves the other alone.
 - Of the fingers that the page reports, one steers just while it's alone, and no two have been down together since the slab was last clear. Reporting them, and stepping only for the one that steers, are only tested.
 
@@ -88,11 +96,13 @@ The proofs stop at the walking model's geometry, of which they know little but t
 - The pointer, the keys and the sliders ask for the right moves, and the animal walks on just while Space or the mouse is held. The outline and the advice are for the next step, even while a foot is in the air, and the foot lands where the outline was.
 - The page draws the prints where they lie and in the order above, in the thumbnails too. It shows the tally, the advice's words, and the animal where it has walked to, with no jumps on the way.
 - Each pile's number is right, upright, on the slab and above the animal, and large enough on a phone either way up. The piles' middles say nothing of the dance's order. A dark left print is amber, and far duller than a lit one.
+- The ring is on the hint's print, above the animal and beneath the numbers. An awaited hint comes when the steps land, asking again aims, and Go back takes back as many steps as it says. At 390 by 800, the slab, the Hint button, its answer and the warning show without scrolling.
+- On the exhibits and on dug-up slabs, a player who lights the prints in order, however far off center, isn't sent back while the next is in reach. That's tested on random walks, and isn't true of every slab. Home-made ones at the slowest pace or the tightest turn have the most misses.
 - The performance begins when the last print lights, and the animal dances it to the end with its tail swinging. A `tested claim` in game.stet checks the first of those after every event of every page test.
 - The award that was earned is the one that's recorded, for the right exhibit, and it outlasts a reload and another tab's save.
 - The dance in the mud outlasts a reload, Back, a visit to a slab and another tab's dancing. It outlasts its own tab's closing only if it's the one that was changed last.
 - No one key or button takes more than a step out of the mud, and nothing that's held walks on behind the question.
-- Each tab's walk on each slab is kept and forgotten as "Playing" says.
+- Each tab's walk on each slab, and whether it was hinted, are kept and forgotten as "Playing" says.
 - The exhibits and the dances that are dug up are readable, and keep clear of the edge.
 
 model.tests also plays whole games against a slow model of these rules.
@@ -100,6 +110,8 @@ model.tests also plays whole games against a slow model of these rules.
 That the hips are never within 70 cm of the edge is part of a pose's type. It's **checked at run time** wherever it isn't proved, and a link's start is tested as the link is read.
 
 That no two piles' numbers share their room is **checked on every call**, as each is placed. That there's always room, and that a number fits in its own, are tested.
+
+A hint's speed was **measured by hand**, in Chromium on a desktop. After 200 steps on a slab of 40 prints, the slowest that a search turned up took 0.3 s. The time grows with the walk's length.
 
 The sound's pitches are tested, and so is playing with it on, but nobody has listened to it.
 
@@ -109,7 +121,7 @@ It's all in site/src.
 
 | | Files |
 |-|-|
-| The rules | gait, run, matching, attempt, rehearsal, steering, touch, coach, layering, piles, labels, geometry |
+| The rules | gait, run, matching, attempt, rehearsal, steering, touch, coach, aiming, hints, layering, piles, labels, geometry |
 | Slabs | collection, quarry, link, venue |
 | The animal's motion | posture, performance |
 | State and input | game, progress, mud, walks, keyboard, framing, sound |

@@ -2,6 +2,7 @@ import random
 
 import ./attempt { replay }
 import ./collection { Exhibit }
+import ./link
 import ./playing { moves_of, twirl }
 import ./quarry
 
@@ -107,4 +108,13 @@ test "a print that was lit out of turn is gone back for, though others are in re
 test "earlier strays stay, and the way back ends at the latest point that has a way on" {
   var attempt = replay(Exhibit.stroll.slab(), twirl + moves_of([(80, 0), (80, 0), (20, 120)]))
   expect follow(edit attempt) == 1 and attempt.stray_count() == 4
+}
+
+// A search for slow hints came up with this. Ways from many of its points fail near their ends.
+test "after 200 steps on a slab of 40 prints, a hint can go all the way back" {
+  code = "03d402940034197a147814751478167d1675147a157b1476197419771474157a147c197a1479157d147d157d"
+    + "14771476147a147c147b1576167815731476147814751d75147617781479147714761473147a15731978"
+  slab = link.decode(code) else panic("a damaged link")
+  moves = moves_of([(31, 5), (42, 90), (36, -17), (20, 0)]) + [Move { pace: 20, turn: 90 }; 196]
+  expect slab.steps.size == 40 and hint_for(replay(slab, moves)) == Hint.back(200)
 }
