@@ -35,6 +35,17 @@ You choose a pace and a turn for each step, and a dotted outline shows where the
 - Links have no checksum. One that's cut off between two moves opens with no warning, as a shorter slab that can still be matched, so long as it has four moves left.
 - During a walk, Space steps even if a button has the focus. Enter presses the button.
 
+### Mirror images
+
+- **Mirror** opens a slab's mirror image, during the walk or the performance. The mud has none. It leaves the slab as going to any other does, so it ends held walking and calls off the steps that haven't landed.
+- The prints, their toes and the animal's start are flipped from side to side, as the slab lies on a desktop. On a phone that stands the slab on end, that's from top to bottom. Amber prints become teal and teal ones amber, so the right foot steps first. Each pace is as it was, and each turn goes the other way.
+- The flip is exact. The walking model rounds to whole centimeters, and on a mirror image it rounds the mirrored way, so halves can't add up to a different trail.
+- Its title is the first slab's with ", mirrored" after it. In all else it plays as a dug-up slab does: it has a walk of its own and a link to send, and the collection keeps no stars for it.
+- Its address is the first slab's with `mirrored-` before the name, as in `?slab=mirrored-dash`. The mirror images of an exhibit and of a link to the same dance count as two slabs.
+- Mirror on a mirror image gives back the very slab that it came from, with its title and its half-done walk, even after a reload or from a link. An exhibit keeps stars again.
+- Nothing that's done on a mirror image changes the first slab's walk or its stars.
+- On a phone the button may need scrolling to, and it pushes nothing off the first screen.
+
 ### When you're stuck
 
 - Just when no pace and turn at all would light a print with the next step, the advice says "No print is in reach. Step back, or take a hint." That costs no stars.
