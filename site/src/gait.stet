@@ -53,10 +53,38 @@ pub data Move { pace: Pace, turn: Turn }
 pub Move is Json
 
 // The hips between two steps, and the foot that will step next.
-pub data Pose { x: HipX, y: HipY, heading: Degrees, next_foot: Side = :left }
+pub data Pose {
+  x: HipX,
+  y: HipY,
+  heading: Degrees,
+  next_foot: Side = :left,
+
+  // Rounding favors one side, by up to a centimeter a step. On a mirror image it has to favor the
+  // other, or the two trails would drift apart. So there a step is worked out on the first slab,
+  // and flipped.
+  is_mirrored: Bool = false,
+}
 
 // The mark that a foot makes, whether today or long ago.
 pub data Print { side: Side, x: X, y: Y, angle: Degrees }
+
+pub fn Move.mirrored(self) -> Move { Move { pace: @pace, turn: -@turn } }
+
+pub fn Pose.mirrored(self) -> Pose {
+  Pose {
+    x: slab_width - @x,
+    y: @y,
+    heading: mirrored_angle(@heading),
+    next_foot: @next_foot.other(),
+    is_mirrored: not @is_mirrored,
+  }
+}
+
+pub fn Print.mirrored(self) -> Print {
+  Print { side: @side.other(), x: slab_width - @x, y: @y, angle: mirrored_angle(@angle) }
+}
+
+fn mirrored_angle(angle: Degrees) -> Degrees { (180 - angle).floor_mod(360) }
 
 pub fn Pose.place(self) -> Place {
   Place { point: Point { x: F64(@x), y: F64(@y) }, angle: F64(@heading) }
@@ -89,14 +117,30 @@ pub fn Pose.after(self, move: Move) -> Pose {
   claim result.next_foot != @next_foot
   claim 120 <= result.x <= 980 and 120 <= result.y <= 660
 
+  if @is_mirrored {
+    @mirrored().plain_after(move.mirrored()).mirrored()
+  } else {
+    @plain_after(move)
+  }
+}
+
+fn Pose.plain_after(self, move: Move) -> Pose {
   (x, y, heading) = rounded(@during(move, 1.0), inset: margin)
   Pose { x, y, heading, next_foot: @next_foot.other() }
 }
 
-// The foot lands half a step ahead of the hips, which pass over it during the next step.
 pub fn Pose.footfall(self, move: Move) -> Print {
   claim result.side == @next_foot
 
+  if @is_mirrored {
+    @mirrored().plain_footfall(move.mirrored()).mirrored()
+  } else {
+    @plain_footfall(move)
+  }
+}
+
+// The foot lands half a step ahead of the hips, which pass over it during the next step.
+fn Pose.plain_footfall(self, move: Move) -> Print {
   plant(@next_foot, @during(move, 1.0), F64(move.pace) / 2.0, spread(@next_foot, move))
 }
 

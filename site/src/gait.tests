@@ -101,3 +101,22 @@ test "in the farthest corners, the feet stay on the stone whichever way the anim
     }
   }
 }
+
+test "a mirror image's step is the plain one, but for rounding" (pose: Pose, move: Move) {
+  (plain, mirrored) = (Pose { ..pose, is_mirrored: false }, Pose { ..pose, is_mirrored: true })
+  for (a, b) in [
+    (plain.after(move).place(), mirrored.after(move).place()),
+    (plain.footfall(move).place(), mirrored.footfall(move).place()),
+  ] {
+    expect (a.point - b.point).length() < 1.5 and a.angle == b.angle
+  }
+}
+
+test "on a mirror image, the standing feet are flipped too, whichever way the animal faces" {
+  for heading in 0..360 {
+    pose = Pose { ..facing_east, heading }
+    for side in Side.all {
+      expect pose.mirrored().standing_foot(side.other()) == pose.standing_foot(side).mirrored()
+    }
+  }
+}

@@ -55,6 +55,11 @@ pub fn Run.prints(self) -> List<Print> {
   @steps.map(step => step.print)
 }
 
+// The same dance, with left and right exchanged.
+pub fn Run.mirrored(self) -> Run {
+  Run.record(@start.mirrored(), @steps.map(step => step.move.mirrored()))
+}
+
 pub fn Run.step(edit self, move: Move) {
   spec before = old @steps
   claim @start == old @start and @steps.size == before.size + 1
