@@ -80,6 +80,6 @@ view Panel() {
       <Controls/>
       <Instructions/>
     }
-    if game.venue is :find(_) { <Share/> }
+    if game.venue is not (:exhibit(_) | :mud) { <Share/> }
   </aside>
 }

@@ -15,9 +15,17 @@ pub data Saved { moves: List<Move>, is_hinted: Bool }
 Saved is Json
 
 // The key spells out the whole slab, so no walk can come back on another. An exhibit is told from
-// a link to the same dance, where the walk would have kept no stars.
+// a link to the same dance, where the walk would have kept no stars. A link doesn't say which foot
+// is first, so a mirror image has to be told from the slab that's spelled the same.
 fn key_for(venue: Venue, slab: Run) -> Text {
-  "{if venue is :exhibit(_) { "exhibit" } else { "find" }}-walk/{link.encode(slab)}"
+  kind = match venue {
+    :exhibit(_) => "exhibit"
+    :find(_) | :mud => "find"
+    :mirrored_exhibit(_) => "mirrored-exhibit"
+    :mirrored_find(_) => "mirrored-find"
+  }
+
+  "{kind}-walk/{link.encode(slab)}"
 }
 
 pub fn kept(venue: Venue) -> Saved {
