@@ -24,6 +24,10 @@ main {
 .plinth { justify-self: center; width: min(100%, (100dvh - 6rem) * 1100 / 780) }
 aside { display: grid; gap: 1.1rem; z-index: 1 }
 
+/* These share the last row, so that neither pushes anything off a phone's first screen. */
+.this-slab { display: flex; flex-wrap: wrap-reverse; gap: 0.5rem }
+.this-slab > :global(button) { flex: auto }
+
 @media (max-height: 40rem) { main { align-items: start } }
 
 @media (max-width: 50rem) {

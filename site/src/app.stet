@@ -5,7 +5,7 @@ import widgets/toasts
 import widgets/tooltips
 
 import ./controls { Advice, Controls, Tally }
-import ./gallery { Gallery, Onward }
+import ./gallery { Gallery, Mirror, Onward }
 import ./game
 import ./help { Help, Instructions }
 import ./keyboard
@@ -80,6 +80,12 @@ view Panel() {
       <Controls/>
       <Instructions/>
     }
-    if game.venue is not (:exhibit(_) | :mud) { <Share/> }
+    if game.venue.mirrored() is some(image) {
+      <div class="this-slab">
+        // Drawn afresh, it loses the focus, so a Space too many can't end the performance.
+        <Mirror key={game.show is none} image={image}/>
+        if game.venue is not :exhibit(_) { <Share/> }
+      </div>
+    }
   </aside>
 }

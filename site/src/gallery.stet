@@ -13,6 +13,7 @@ import ./prints { foot_shape }
 import ./progress
 import ./quarry
 import ./run { Run }
+import ./venue { Venue }
 
 fn dig() {
   router.push("?slab={link.encode(quarry.dig(Random.below(1_000_000_000)))}")
@@ -85,4 +86,10 @@ pub view Onward() {
       <Icon name={icons.pickaxe}/>"Dig up another slab"
     </button>
   }
+}
+
+pub view Mirror(image: Venue) {
+  <button on.click={router.push("?slab={image.name()}")}>
+    <Icon name={icons.flip_vertical_2}/>"Mirror"
+  </button>
 }

@@ -44,6 +44,7 @@ pub view Help(on.close) {
         "Prints within {pile_reach} cm of each other make a pile. A number such as ×3 says how many "
         "dark prints a pile holds, and each needs a step of its own."
       </p>
+      <p>"Mirror opens the same dance with left and right exchanged, and brings you back again."</p>
       <p>
         "Space takes a step, and holding it keeps the animal walking. For a finer aim, Tab to a "
         "slider, and hold Shift with the arrows."

@@ -1,13 +1,18 @@
 // Mirror images, as the page gives them.
-import test_tabs { BrowserTab, css, wait }
+import test_tabs { BrowserTab, css, open_blank_tab, wait }
 
 import ./collection { Exhibit }
 import ./gait { Move, Pose }
 import ./link
-import ./playing { dance, dance_without_stopping, moves_of, open_page, tally }
+import ./playing {
+  ask_for, dance, dance_without_stopping, is_warned, moves_of, offer, open_page, readings, ring,
+  tally,
+}
 import ./run { Run }
 
 with test_tabs
+
+const stroll: List<Move> = Exhibit.stroll.slab().moves()
 
 const mirrored_stroll: List<Move> =
   moves_of([(80, 0), (80, 0), (80, -15), (80, -30), (80, -15), (80, 30), (80, 30), (80, 15)])
@@ -19,6 +24,22 @@ fn stars_in_the_collection(tab: BrowserTab) -> Text {
   stars = tab.texts(css(".stars"))[0]
   tab.click("Close")
   stars
+}
+
+fn has_print(tab: BrowserTab, side: Str, x: Int, y: Int) -> Bool {
+  tab.count(css(".fossil.{side} .hollow[transform^='translate({x}.0 {y}.0)']")) == 1
+}
+
+test "Mirror flips the prints, their colors, their toes and the animal" {
+  tab = open_page()
+  expect has_print(tab, "left", 361, 333) and has_print(tab, "right", 450, 358)
+  tab.click("Mirror")
+  expect title(tab) == "The Morning Stroll, mirrored"
+  expect tally(tab) == "0 of 8 prints lit, 0 stray steps"
+    and tab.is_visible("Next is the right foot")
+  expect tab.attribute(css(".pelvis"), "transform") == "translate(849.0 387.0) rotate(195.0)"
+  expect has_print(tab, "right", 739, 333) and has_print(tab, "left", 650, 358)
+  expect tab.count(css(".hollow[transform='translate(739.0 333.0) rotate(203.0) scale(1 1)']")) == 1
 }
 
 test "a mirror image plays as a dug-up slab does, and the collection keeps no stars for it" {
@@ -41,15 +62,18 @@ test "a mirror image plays as a dug-up slab does, and the collection keeps no st
   ]
 
   expect stars_in_the_collection(tab) == "☆☆☆" and tab.stored(:local, "progress") is none
+  tab.click("Mirror")
+  expect title(tab) == "The Morning Stroll" and tally(tab) == "0 of 8 prints lit, 0 stray steps"
+  expect not tab.is_visible("Dance recovered")
 }
 
 // The last two have the same start and moves, and differ only in the foot that's first.
 test "slabs and mirror images that are spelled alike each have a walk of their own" {
-  stroll = link.encode(Exhibit.stroll.slab())
+  as_a_link = link.encode(Exhibit.stroll.slab())
   down_the_middle =
     link.encode(Run.record(Pose { x: 550, y: 150, heading: 90 }, [Move { pace: 80, turn: 0 }; 8]))
   names = each(
-    ["stroll", stroll, "mirrored-stroll", "mirrored-{stroll}"],
+    ["stroll", as_a_link, "mirrored-stroll", "mirrored-{as_a_link}"],
     ["stroll", "mirrored-stroll", down_the_middle, "mirrored-{down_the_middle}"],
   )
 
@@ -63,4 +87,141 @@ test "slabs and mirror images that are spelled alike each have a walk of their o
     tab.visit("/?slab={name}")
     expect tab.count(css(".lit, .scuff")) == i + 1
   }
+}
+
+test "Mirror goes to and fro between two half-done walks, and the exhibit keeps stars again" {
+  tab = open_page()
+  dance(tab, stroll[..3])
+  tab.click("Mirror")
+  expect tally(tab) == "0 of 8 prints lit, 0 stray steps"
+  dance(tab, mirrored_stroll[..1])
+  tab.click("Mirror")
+  expect tally(tab) == "3 of 8 prints lit, 0 stray steps"
+  tab.click("Mirror")
+  expect tally(tab) == "1 of 8 prints lit, 0 stray steps"
+  tab.click("Start over")
+  tab.click("Mirror")
+  expect tally(tab) == "3 of 8 prints lit, 0 stray steps"
+  dance(tab, stroll[3..])
+  expect stars_in_the_collection(tab) == "★★☆"
+}
+
+test "a mirror image has the warning and hints, which cost the first slab nothing" {
+  tab = open_page("/?slab=pirouette")
+  tab.click("Mirror")
+  dance(tab, moves_of([
+    (120, -15), (120, 15), (140, 0), (80, -45), (120, 30), (120, 0), (100, -15),
+  ]))
+  expect tally(tab) == "7 of 11 prints lit, 0 stray steps" and is_warned(tab)
+  tab.click("Hint")
+  expect offer(tab) == ["Go back 4 steps"]
+  tab.click("Go back 4 steps")
+  tab.press("h")
+  expect ring(tab) == "479, 326"
+  tab.press("h")
+  expect readings(tab) == "80 cm, 45° right"
+  tab.click("Mirror")
+  expect title(tab) == "The Pirouette" and ring(tab) == "no ring"
+  expect tab.is_visible("With a hint, this walk earns one star at most.")
+  tab.click("Mirror")
+  expect tab.is_visible("This walk has had a hint, so it earns one star at most.")
+}
+
+test "Mirror ends held walking, and calls off the step that's in the air" {
+  tab = open_page()
+  tab.press("up")
+  tab.key_down("space")
+  wait(400ms)
+  tab.click("Mirror")
+  tab.key_repeat("space")
+  wait(3s)
+  expect tally(tab) == "0 of 8 prints lit, 0 stray steps"
+  tab.key_up("space")
+  expect title(tab) == "The Morning Stroll, mirrored"
+  tab.click("Mirror")
+  expect title(tab) == "The Morning Stroll" and tally(tab) == "0 of 8 prints lit, 0 stray steps"
+}
+
+test "the mud has no mirror image, but a slab that's made from it has" {
+  tab = open_page("/?slab=mud")
+  dance(tab, moves_of([(80, 0), (80, 30), (80, 30), (80, -15)]))
+  danced = tab.stored(:session, "mud") else panic("the mud isn't saved")
+  expect not tab.is_visible("Mirror")
+  tab.click("Turn it to stone")
+  stone = tab.address()
+  tab.click("Mirror")
+  expect title(tab) == "A New Find, mirrored"
+  expect has_print(tab, "right", 680, 366) and has_print(tab, "right", 558, 497)
+  expect has_print(tab, "left", 620, 451) and has_print(tab, "left", 521, 572)
+  dance(tab, moves_of([(80, 0), (80, -30), (80, -30), (80, 15)]))
+  expect tab.is_visible("Dance recovered")
+  tab.click("Mirror")
+  expect title(tab) == "A New Find" and tab.address() == stone
+  tab.click("Make your own")
+  expect tab.count(css(".fossil")) == 4 and tab.stored(:session, "mud") == danced
+  expect has_print(tab, "left", 420, 366) and has_print(tab, "right", 579, 572)
+}
+
+test "however near its last foot is to landing, a mirror image leaves the first slab alone" {
+  set_time_limit(120s)
+  tab = open_page()
+  dance(tab, stroll[..2])
+  tab.click("Mirror")
+  dance(tab, mirrored_stroll[..7])
+  ask_for(tab, mirrored_stroll[7])
+  wait(each(700ms, 800ms, 900ms, 1s))
+  if each(true, false) { tab.click("Mirror") } else { tab.back() }
+  wait(2s)
+  expect tally(tab) == "2 of 8 prints lit, 0 stray steps" and stars_in_the_collection(tab) == "☆☆☆"
+}
+
+test "Space, pressed once too often after a match, doesn't press Mirror again" {
+  tab = open_page()
+  tab.click("Mirror")
+  dance(tab, mirrored_stroll[..7])
+  tab.click("Mirror")
+  tab.press("enter")
+  for key in ["up", "right", "space"] { tab.press(key) }
+  wait(1100ms)
+  tab.press("space")
+  expect title(tab) == "The Morning Stroll, mirrored" and tab.is_visible("Dance recovered")
+}
+
+test "on a phone, Mirror comes last, and pressing it brings back the first screen as it was" {
+  set_time_limit(120s)
+  tab = open_blank_tab()
+  tab.set_frame_rate(10)
+  tab.add_touch_screen()
+  tab.resize(390, 800)
+  tab.visit("/")
+  first_screen = css(".scene, .buttons, .hint, .tally, .advice")
+  boxes = tab.bounding_boxes(first_screen)
+  for _ in 0..2 {
+    for box in tab.bounding_boxes(css("aside > :not(.this-slab)")) {
+      expect box.y + box.height <= tab.bounding_box("Mirror").y
+    }
+
+    tab.click("Mirror")
+    expect tab.bounding_boxes(first_screen) == boxes and not tab.overflows_horizontally(css("html"))
+  }
+}
+
+test "the last row doesn't widen the panel on a narrow phone, or on one that's on its side" {
+  set_time_limit(120s)
+  tab = open_blank_tab()
+  tab.add_touch_screen()
+  (width, height) = each((320, 568), (844, 390))
+  tab.resize(width, height)
+  tab.visit("/?slab=mud")
+  without_it = tab.bounding_box(css(".buttons")).width
+  tab.visit("/?slab=mirrored-stroll")
+  expect tab.bounding_box(css(".this-slab")).width == without_it
+  expect tab.bounding_box("Mirror").x + tab.bounding_box("Mirror").width <= F64(width)
+  expect tab.bounding_box("Copy a link to this slab").y <= tab.bounding_box("Mirror").y
+}
+
+test "Help mentions Mirror" {
+  tab = open_page()
+  tab.click("Help")
+  expect tab.has_text(css("dialog"), "Mirror opens the same dance with left and right exchanged")
 }
