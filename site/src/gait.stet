@@ -68,9 +68,16 @@ pub data Pose {
 // The mark that a foot makes, whether today or long ago.
 pub data Print { side: Side, x: X, y: Y, angle: Degrees }
 
-pub fn Move.mirrored(self) -> Move { Move { pace: @pace, turn: -@turn } }
+pub fn Move.mirrored(self) -> Move {
+  claim result.pace == @pace and result.turn + @turn == 0
+
+  Move { pace: @pace, turn: -@turn }
+}
 
 pub fn Pose.mirrored(self) -> Pose {
+  claim result.x + @x == 1100 and result.y == @y and (result.heading + @heading) % 360 == 180
+  claim result.next_foot != @next_foot and result.is_mirrored != @is_mirrored
+
   Pose {
     x: slab_width - @x,
     y: @y,
@@ -81,6 +88,9 @@ pub fn Pose.mirrored(self) -> Pose {
 }
 
 pub fn Print.mirrored(self) -> Print {
+  claim result.x + @x == 1100 and result.y == @y and (result.angle + @angle) % 360 == 180
+  claim result.side != @side
+
   Print { side: @side.other(), x: slab_width - @x, y: @y, angle: mirrored_angle(@angle) }
 }
 
@@ -142,6 +152,12 @@ pub fn Pose.footfall(self, move: Move) -> Print {
 // The foot lands half a step ahead of the hips, which pass over it during the next step.
 fn Pose.plain_footfall(self, move: Move) -> Print {
   plant(@next_foot, @during(move, 1.0), F64(move.pace) / 2.0, spread(@next_foot, move))
+}
+
+// The same step on the other side lands in just the mirrored place, to the centimeter.
+pub proof fn steps_alike_in_the_mirror(pose: Pose, move: Move) {
+  claim pose.mirrored().footfall(move.mirrored()) == pose.footfall(move).mirrored()
+  claim pose.mirrored().after(move.mirrored()) == pose.after(move).mirrored()
 }
 
 // Where a foot is before the first step.

@@ -9,7 +9,7 @@ pub const fewest_steps = 4
 pub const most_steps = 40
 
 // The format, which can't change without breaking the links that people have sent. Every dance
-// starts on the left foot, so that isn't written.
+// starts on the left foot, so that isn't written. A mirror image is sent as its first slab's link.
 spec fn spells(bytes: [u8], slab: Run) -> Bool {
   bytes.size == 6 + 2 * slab.steps.size
     and number_at(bytes, 0) == slab.start.x
@@ -61,6 +61,7 @@ pub fn decode(code: Str) -> Run? {
 
   // No link gives a slab without prints, which the page would take for mud.
   claim if result is some(slab) { 4 <= slab.steps.size <= 40 and slab.start.next_foot == :left }
+  claim if result is some(slab) { not slab.start.is_mirrored }
 
   bytes = try codec.from_hex(code)
   start = Pose {
@@ -85,6 +86,7 @@ pub fn decode(code: Str) -> Run? {
 // Whoever opens a link gets the slab that it was made from.
 pub proof fn gives_back_its_slab(slab: Run) {
   require 4 <= slab.steps.size <= 40 and slab.start.next_foot == :left
+  require not slab.start.is_mirrored
   claim decode(encode(slab)) == some(slab)
 
   if decode(encode(slab)) is some(opened) { moves_settle_a_run(opened, slab) }

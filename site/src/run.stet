@@ -1,5 +1,5 @@
 // A recorded run of the walking model. A fossil slab is one of these, and so is the player's walk.
-import ./gait { Move, Pose, Print }
+import ./gait { Move, Pose, Print, steps_alike_in_the_mirror }
 
 // Nothing can make a step whose print isn't the walking model's.
 pub type Step {
@@ -57,6 +57,9 @@ pub fn Run.prints(self) -> List<Print> {
 
 // The same dance, with left and right exchanged.
 pub fn Run.mirrored(self) -> Run {
+  claim result.start == @start.mirrored() and result.steps.size == @steps.size
+  claim every i in 0..@steps.size { result.steps[i].move == @steps[i].move.mirrored() }
+
   Run.record(@start.mirrored(), @steps.map(step => step.move.mirrored()))
 }
 
@@ -97,4 +100,20 @@ pub proof fn step_is_settled(a: Run, b: Run, at: Int) {
   claim a.steps[at] == b.steps[at]
 
   if at > 0 { step_is_settled(a, b, at - 1) }
+}
+
+// A mirror image is recorded afresh, and yet each of its prints is just the first slab's, flipped.
+pub proof fn mirror_flips_each_step(run: Run, at: Int) {
+  require 0 <= at < run.steps.size
+  claim run.mirrored().steps[at].print == run.steps[at].print.mirrored()
+  claim run.mirrored().steps[at].to == run.steps[at].to.mirrored()
+
+  if at > 0 { mirror_flips_each_step(run, at - 1) }
+  steps_alike_in_the_mirror(run.steps[at].from, run.steps[at].move)
+}
+
+pub proof fn mirroring_twice_gives_it_back(run: Run) {
+  claim run.mirrored().mirrored() == run
+
+  moves_settle_a_run(run.mirrored().mirrored(), run)
 }

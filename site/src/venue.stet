@@ -2,7 +2,7 @@
 import ./collection { Exhibit }
 import ./gait { Pose }
 import ./link
-import ./run { Run }
+import ./run { Run, mirroring_twice_gives_it_back }
 
 // A mirror image holds the first slab, and is flipped only when it's laid out.
 pub type Venue = exhibit(Exhibit) | find(Run) | mirrored_exhibit(Exhibit) | mirrored_find(Run) | mud
@@ -35,6 +35,8 @@ pub fn Venue.name(self) -> Text {
 }
 
 pub fn Venue.mirrored(self) -> Venue? {
+  claim (result is none) == (self == :mud)
+
   match self {
     :exhibit(exhibit) => Venue.mirrored_exhibit(exhibit)
     :find(slab) => Venue.mirrored_find(slab)
@@ -71,4 +73,24 @@ pub fn Venue.caption(self) -> Text {
     :mirrored_exhibit(_) | :mirrored_find(_) => "The same dance, on the other side."
     :mud => "Dance as you like. Then turn your prints to stone, for a friend to puzzle over."
   }
+}
+
+// Either way through the mirror, the slab is flipped, and going back gives the very same one. Only
+// one of the two can be an exhibit, which is all that the collection keeps stars for.
+pub proof fn there_and_back(first: Venue, image: Venue) {
+  require first.mirrored() == some(image)
+  claim image.slab() == first.slab().mirrored()
+  claim image.mirrored() == some(first)
+  claim not (first is :exhibit(_) and image is :exhibit(_))
+
+  mirroring_twice_gives_it_back(image.slab())
+}
+
+// Mirror goes by way of the address, which loses nothing.
+pub proof fn name_reads_back(name: Str, venue: Venue) {
+  require Venue.read(name) == some(venue)
+  claim Venue.read(venue.name()) == some(venue)
+  claim if venue.mirrored() is some(image) { Venue.read(image.name()) == some(image) }
+
+  if venue is :find(slab) | :mirrored_find(slab) { link.gives_back_its_slab(slab) }
 }

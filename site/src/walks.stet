@@ -28,6 +28,12 @@ fn key_for(venue: Venue, slab: Run) -> Text {
   "{kind}-walk/{link.encode(slab)}"
 }
 
+// A walk on a mirror image is never saved over the first slab's, nor does it forget that.
+pub proof fn mirror_has_its_own_key(first: Venue, image: Venue, slab: Run, other: Run) {
+  require first.mirrored() == some(image)
+  claim key_for(first, slab) != key_for(image, other)
+}
+
 pub fn kept(venue: Venue) -> Saved {
   text = Storage.get(:session, key_for(venue, venue.slab())) else "[]"
 
