@@ -117,4 +117,5 @@ test "after 200 steps on a slab of 40 prints, a hint can go all the way back" {
   slab = link.decode(code) else panic("a damaged link")
   moves = moves_of([(31, 5), (42, 90), (36, -17), (20, 0)]) + [Move { pace: 20, turn: 90 }; 196]
   expect slab.steps.size == 40 and hint_for(replay(slab, moves)) == Hint.back(200)
+  expect hint_for(replay(slab.mirrored(), moves.map(move => move.mirrored()))) == Hint.back(200)
 }

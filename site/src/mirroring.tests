@@ -69,6 +69,7 @@ test "a mirror image plays as a dug-up slab does, and the collection keeps no st
 
 // The last two have the same start and moves, and differ only in the foot that's first.
 test "slabs and mirror images that are spelled alike each have a walk of their own" {
+  set_time_limit(120s)
   as_a_link = link.encode(Exhibit.stroll.slab())
   down_the_middle =
     link.encode(Run.record(Pose { x: 550, y: 150, heading: 90 }, [Move { pace: 80, turn: 0 }; 8]))

@@ -2,6 +2,7 @@
 // walking model with the game, and nothing else.
 import random
 
+import ./attempt { replay }
 import ./collection { Exhibit }
 import ./gait { Move, Pose, Print }
 import ./rehearsal { Rehearsal }
@@ -171,6 +172,24 @@ test "so does one that's left now and then, and come back to" (
 
 test "so does one with hints as well" (start: Pose, dance: Dance, seed: Int) {
   _ = play(Run.record(start, dance), seed, takes_breaks: true, takes_hints: true)
+}
+
+// The model plays on the first slab, and knows nothing of mirrors.
+test "on a mirror image, the opposite turns light just the same prints" (
+  start: Pose,
+  dance: Dance,
+  seed: Int,
+) {
+  slab = Run.record(start, dance)
+  var rng = random.new(seed), moves = List<Move>()
+  for move in dance {
+    moves.push(Move { ..move, pace: (move.pace + rng.below(21) - 10).clamp(20, 140) })
+  }
+
+  opposite = moves.map(move => Move { ..move, turn: -move.turn })
+  expect replay(slab.mirrored(), opposite).claimed
+    == Model { start, fossils: slab.prints() }.claims(moves)
+  _ = play(slab.mirrored(), seed, takes_breaks: true, takes_hints: true)
 }
 
 // Its second lap is just beside its first, so most footfalls have two prints to choose from.
