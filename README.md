@@ -68,7 +68,14 @@ These are **proved**, for every slab and every walk.
 *Slabs* (gait, run, link)
 
 - Every slab is a recorded run of the walking model. It keeps the start and the moves that it was given, each print is the model's footfall for its move, and each step begins where the last one ended. The feet take turns, and a step never ends with the hips within 120 cm of the edge.
-- A link gives back the slab that it was made from, if that has 4 to 40 steps and starts on the left foot, as the page's all do. A link opens just when it's well formed, and no text makes its reader panic.
+- A link gives back the slab that it was made from, if that has 4 to 40 steps, starts on the left foot and isn't a mirror image. The page makes links of no others, since a mirror image is sent by its first slab's. A link opens just when it's well formed, and no text makes its reader panic.
+
+*Mirror images* (gait, run, venue, walks)
+
+- Every slab has one, and the mud has none. It's a recorded run like any other, so all that's proved here of slabs holds for it.
+- Its start and each of its prints are the first slab's, flipped to the centimeter and the degree, with the feet exchanged. Each pace is the same, and each turn is the opposite.
+- Mirroring twice gives back the very slab, and an exhibit is that exhibit again. The address that's made for either one opens just that one.
+- A mirror image's walk is saved under another key than its first slab's. That the page saves it there, and records no stars for it, is only tested.
 
 *Prints* (matching, attempt, coach, layering, piles)
 
@@ -114,6 +121,8 @@ The proofs stop at the walking model's geometry, of which they know little but t
 - The dance in the mud outlasts a reload, Back, a visit to a slab and another tab's dancing. It outlasts its own tab's closing only if it's the one that was changed last.
 - No one key or button takes more than a step out of the mud, and nothing that's held walks on behind the question.
 - Each tab's walk on each slab, and whether it was hinted, are kept and forgotten as "Playing" says.
+- Mirror opens the right slab, with the right title, ends held walking and calls off steps. Nothing that's done on a mirror image changes the first slab's walk or stars, however near its last foot is to landing when it's left. The button comes last on a phone.
+- A step on a mirror image is the usual one, but for a centimeter of rounding each way.
 - The exhibits and the dances that are dug up are readable, and keep clear of the edge.
 
 model.tests also plays whole games against a slow model of these rules.
@@ -122,7 +131,7 @@ That the hips are never within 70 cm of the edge is part of a pose's type. It's 
 
 That no two piles' numbers share their room is **checked on every call**, as each is placed. That there's always room, and that a number fits in its own, are tested.
 
-A hint's speed was **measured by hand**, in Chromium on a desktop. After 200 steps on a slab of 40 prints, the slowest that a search turned up took 0.3 s. The time grows with the walk's length.
+A hint's speed was **measured by hand**, in Chromium on a desktop. After 200 steps on a slab of 40 prints, the slowest that a search turned up took from 0.3 to 0.7 s, depending on the machine, and no longer on its mirror image. The time grows with the walk's length.
 
 The sound's pitches are tested, and so is playing with it on, but nobody has listened to it.
 
