@@ -47,7 +47,8 @@ pub live aim = if @lure is some(lure) { chase(@rehearsal.planned.walk.end(), lur
 tested claim @show?.slab == @rehearsal.award().map(_ => @rehearsal.landed.slab)
 
 // A mirror image's walk is never left under way at the first slab's address, to be saved there.
-tested claim @rehearsal.landed.slab.start.is_mirrored == (@venue is :mirrored_exhibit(_) | :mirrored_find(_))
+tested claim @rehearsal.landed.slab.start.is_mirrored
+  == (@venue is :mirrored_exhibit(_) | :mirrored_find(_))
 
 pub fn set_tempo(chosen: Tempo) { @tempo = chosen }
 pub fn lead_to(point: Point) { @lure = point }

@@ -109,6 +109,8 @@ pub proof fn mirror_flips_each_step(run: Run, at: Int) {
   claim run.mirrored().steps[at].to == run.steps[at].to.mirrored()
 
   if at > 0 { mirror_flips_each_step(run, at - 1) }
+
+  // The two steps begin at mirrored poses, so they end at mirrored ones.
   steps_alike_in_the_mirror(run.steps[at].from, run.steps[at].move)
 }
 
