@@ -63,28 +63,29 @@ You choose a pace and a turn for each step, and a dotted outline shows where the
 
 A foot *fits* a print if it's the same foot, within 22 cm and 30°. A print that's lit can't be claimed again.
 
-These are **proved**, for every slab and every walk.
+These are **proved**, for every slab and every walk. The proofs cover the rules, and stop at the page. That a key, a click or a touch asks for the right thing, that the answer is drawn, and that it's saved and loaded, are only tested.
 
 *Slabs* (gait, run, link)
 
 - Every slab is a recorded run of the walking model. It keeps the start and the moves that it was given, each print is the model's footfall for its move, and each step begins where the last one ended. The feet take turns, and a step never ends with the hips within 120 cm of the edge.
-- A link gives back the slab that it was made from, if that has 4 to 40 steps, starts on the left foot and isn't a mirror image. The page makes links of no others, since a mirror image is sent by its first slab's. A link opens just when it's well formed, and no text makes its reader panic.
+- A link gives back the slab that it was made from, if that has 4 to 40 steps and starts on the left foot. A mirror image is sent by its first slab's link, as below.
+- A link opens just when it's well formed, and no text makes its reader panic. One that's been cut or mistyped can still be well formed, and then opens another slab.
 
 *Mirror images* (gait, run, venue, walks)
 
 - Every slab has one, and the mud has none. It's a recorded run like any other, so all that's proved here of slabs holds for it.
 - Its start and each of its prints are the first slab's, flipped to the centimeter and the degree, with the feet exchanged. Each pace is the same, and each turn is the opposite.
 - Mirroring twice gives back the very slab, and an exhibit is that exhibit again. The address that's made for either one opens just that one.
-- A mirror image's walk is saved under another key than its first slab's. That the page saves it there, and records no stars for it, is only tested.
+- Nothing that's done on a mirror image changes the first slab's walk or stars. Of this, it's proved only that the two walks have separate places to be saved in. The rest is tested.
 
 *Prints* (matching, attempt, coach, layering, piles)
 
 - A foot fits a print just when the sentence above says so.
 - A left foot never claims a right print, nor a right foot a left one.
 - Each footfall claims at most one print, and only one that it fits. No print is claimed twice.
-- If a footfall fits any dark prints, it claims the nearest of them, and the earlier of two that are as near. The claims measure that distance for themselves.
+- If a footfall fits any dark prints, it claims the nearest of them, and the earlier of two that are as near.
 - The tally is the number of lit prints, and reaches the total just when the slab is matched. Every other step is a stray.
-- The coach finds that a step fits just when it would light a print. Otherwise the reason that it picks is the right one.
+- The advice is "That fits" just when the step would light a print. Otherwise the reason that it picks is the right one.
 - The order for drawing prints has each of them once, and goes only by their places, angles and sides, so it says nothing of the dance. During a walk the lit prints go beneath the dark ones, so they never hide one that's left.
 - The prints that go into piles are the slab's dark ones, or in the mud all that the walk has made. Each is in just one pile, a chain joins any two in a pile, and prints in different piles are over 10 cm apart.
 
@@ -92,8 +93,8 @@ These are **proved**, for every slab and every walk.
 
 - From any unfinished walk on any slab, doing just what the hints say matches it, keeps the steps that weren't gone back over, and leaves no new stray. Only the first hint can say to go back (`follow_the_hints`).
 - A hinted step lights the print that the hint names. A walk of just the recorded moves gets the next recorded move.
-- A hint goes back to the latest point from which its own search finds a way. How few ways that search misses is only tested.
-- If the coach finds a print in reach, some move lights one. That it never overlooks one, and so never warns falsely, is only tested, against trying every pace and turn.
+- A hint goes back to the latest point from which its own search finds a way. It isn't proved that you had to go back. Once you leave the recorded moves, it may send you as far as the start from a walk that could have been finished, above all if you've lit prints out of the dance's order.
+- If no move would light a print, you get the warning "No print is in reach". That it's never a false alarm is only tested, against trying every pace and turn.
 
 *Playing* (rehearsal, steering, touch, performance, progress)
 
@@ -103,15 +104,15 @@ These are **proved**, for every slab and every walk.
 - A hint only shows while the animal stands on an unmatched slab, is the one for where it stands, and marks the walk as hinted. Asking for one changes no step. It goes when a step is asked for or taken back, and no stepping, landing or stepping back takes the mark off.
 - A match earns one star if the walk was hinted or any step strayed, two if the animal stopped, and otherwise three. Recording an award keeps the better of it and the old one, and changes no other slab's.
 - A performance can only be made from an attempt that matches its slab, never from the mud, and it holds that slab's recorded dance.
-- Mud that's rebuilt from a list of moves holds just those, up to 40. Saving and loading the list is only tested.
-- An unfinished walk that's rebuilt from its landed moves has the same footfalls, lit prints and strays (`comes_back_as_it_was_left`). It has stopped if it has any step, and a stop that it had is never forgotten, so those steps earn no more stars for the break. It's hinted just if it was. No list of moves comes back as a match. Saving the list and the mark, and finding the right slab's, are only tested.
-- A nudge goes to the next notch of the pace or the turn, and leaves the other alone.
-- Of the fingers that the page reports, one steers just while it's alone, and no two have been down together since the slab was last clear. Reporting them, and stepping only for the one that steers, are only tested.
+- Given its saved moves, the mud comes back with just those, up to 40.
+- Given what was saved of it, an unfinished walk comes back with the same footfalls, lit prints and strays, and is hinted just if it was (`comes_back_as_it_was_left`). Coming back counts as a stop if it has any step, so those steps earn no more stars for the break. No saved walk comes back already matched.
+- An arrow key's nudge moves the pace to the next multiple of 20 cm, or the turn to the next of 15°, and leaves the other alone.
+- A finger steers just while it's alone on the slab. Once two have been down together, none steers until all have lifted.
 
-The proofs stop at the walking model's geometry, of which they know little but that the same move from the same pose gives the same print. They also stop at the page: no claim says which values its handlers and views pass to the rules, or what's drawn. So these are **only tested**:
+The proofs stop at the walking model's geometry, of which they know little but that the same move from the same pose gives the same print. So the geometry, like the page, is **only tested**, as follows. REVIEWS.md has cases that these tests miss.
 
 - Away from the edge, strides are longer at speed, and the outer foot crosses over in turns of more than 50°. The middle of each foot stays on the stone, both where the animal first stands and wherever it steps.
-- The pointer, the keys and the sliders ask for the right moves, and the animal walks on just while Space or the mouse is held. The outline and the advice are for the next step, even while a foot is in the air, and the foot lands where the outline was.
+- The pointer, the keys and the sliders ask for the right moves, only the finger that steers takes a step, and the animal walks on just while Space or the mouse is held. The outline and the advice are for the next step, even while a foot is in the air, and the foot lands where the outline was.
 - The page draws the prints where they lie and in the order above, in the thumbnails too. It shows the tally, the advice's words, and the animal where it has walked to, with no jumps on the way.
 - Each pile's number is right, upright, on the slab and above the animal, and large enough on a phone either way up. The piles' middles say nothing of the dance's order. A dark left print is amber, and far duller than a lit one.
 - The ring is on the hint's print, above the animal and beneath the numbers. An awaited hint comes when the steps land, asking again aims, and Go back takes back as many steps as it says. At 390 by 800, the slab, the Hint button, its answer and the warning show without scrolling.
@@ -124,6 +125,7 @@ The proofs stop at the walking model's geometry, of which they know little but t
 - Mirror opens the right slab, with the right title, ends held walking and calls off steps. Nothing that's done on a mirror image changes the first slab's walk or stars, however near its last foot is to landing when it's left. The button comes last on a phone.
 - A step on a mirror image is the usual one, but for a centimeter of rounding each way.
 - The exhibits and the dances that are dug up are readable, and keep clear of the edge.
+- The page makes links only of slabs that a link can hold.
 
 model.tests also plays whole games against a slow model of these rules.
 
