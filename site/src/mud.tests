@@ -4,7 +4,7 @@ import test_tabs { BrowserTab, css, wait }
 
 import ./gait { Move }
 import ./link
-import ./playing { ask_for, dance, open_page, twirl }
+import ./playing { ask_for, dance, hold_key, moves_of, open_page, tally, twirl }
 import ./run { Run }
 import ./venue { Venue }
 
@@ -118,6 +118,30 @@ test "with no room to save it, a dance still lasts as long as the page does" {
   dance(tab, twirl)
   expect_dance(tab, twirl)
   expect tab.count(css(".fossil")) == 4
+}
+
+test "in the mud, a held Z takes back one step, and each new press another" {
+  tab = open_page("/?slab=mud")
+  dance(tab, [Move { pace: 60, turn: 30 }; 6])
+  hold_key(tab, "z", 6)
+  expect tab.is_visible("5 steps so far. There's room for 35 more.")
+  tab.reload()
+  expect tab.is_visible("5 steps so far. There's room for 35 more.")
+  for _ in 0..2 { tab.press("z") }
+  expect tab.is_visible("3 steps so far. A dance needs at least 4.")
+
+  // Steps that haven't landed are all called off.
+  for _ in 0..2 { tab.press("space") }
+  expect tab.is_visible("5 steps so far. There's room for 35 more.")
+  tab.press("z")
+  expect tab.is_visible("3 steps so far. A dance needs at least 4.")
+}
+
+test "on stone, a held Z goes on stepping back" {
+  tab = open_page()
+  dance(tab, moves_of([(80, 0), (80, 0), (80, 15), (80, 30)]))
+  hold_key(tab, "z", 2)
+  expect tally(tab) == "1 of 8 prints lit, 0 stray steps"
 }
 
 test "no one key or button takes more than one step out of the mud" {

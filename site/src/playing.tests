@@ -42,6 +42,17 @@ pub fn dance(tab: BrowserTab, moves: [Move]) {
   }
 }
 
+// Holds a key down until the keyboard has repeated it so many times.
+pub fn hold_key(tab: BrowserTab, key: Str, repeats: Int) {
+  tab.key_down(key)
+  for _ in 0..repeats {
+    wait(100ms)
+    tab.key_repeat(key)
+  }
+
+  tab.key_up(key)
+}
+
 // Asks for each move while the last foot is in the air. Every one of them has to light a print.
 pub fn dance_without_stopping(tab: BrowserTab, moves: [Move]) {
   lit_before = tab.count(css(".lit"))
