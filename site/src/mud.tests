@@ -144,15 +144,33 @@ test "on stone, a held Z goes on stepping back" {
   expect tally(tab) == "1 of 8 prints lit, 0 stray steps"
 }
 
-test "no one key or button takes more than one step out of the mud" {
+type Press = held_key(Text) | click(Text) | held_enter_on(Text)
+
+test "no one press of a key or a button, however long, takes more than one landed step" {
   set_time_limit(120s)
   tab = open_page("/?slab=mud")
-  tab.store(:session, "mud", "[{[`{"pace":60,"turn":30}`; 6].join(",")}]")
-  tab.reload()
-  keys = "a b c d e f g h i j k l m n o p q r s t u v w x y z enter backspace delete escape"
-  buttons = tab.texts(css("aside button"))
-  input = each(keys.words().list().map(key => Text(key)) + buttons)
-  if buttons.has(input) { tab.click(input) } else { tab.press(input) }
-  tab.visit("/?slab=mud")
-  expect tab.count(css(".fossil")) >= 5
+  letters = "a b c d e f g h i j k l m n o p q r s t u v w x y z"
+  keys = "{letters} enter space backspace delete escape up down left right"
+  var presses = keys.words().list().map(key => Press.held_key(key))
+  for button in tab.texts(css("aside button")) {
+    presses.extend([Press.click(button), :held_enter_on(button)])
+  }
+
+  press = each(presses)
+  for steps_in_the_air in [0, 2] {
+    tab.store(:session, "mud", "[{[`{"pace":60,"turn":30}`; 6].join(",")}]")
+    tab.reload()
+    for _ in 0..steps_in_the_air { tab.press("space") }
+    match press {
+      :held_key(key) => hold_key(tab, key, 4)
+      :click(button) => tab.click(button)
+      :held_enter_on(button) => {
+        tab.focus(button)
+        hold_key(tab, "enter", 4)
+      }
+    }
+
+    tab.visit("/?slab=mud")
+    expect tab.count(css(".fossil")) >= 5
+  }
 }
