@@ -23,6 +23,7 @@ You choose a pace and a turn for each step, and a dotted outline shows where the
 - The edge refuses no step. The hips slide along a margin 120 cm inside it, so an animal that faces it treads in place, and its prints pile up.
 - Two dark prints are in one *pile* if their middles are 10 cm apart or less, whatever their feet and angles, or if a chain of such pairs joins them. Each pile shows how many dark prints it holds, as "×15", upright and above the animal. In the mud, every print that has landed counts. A lone print has no number, and thumbnails and the performance have none. A number that would lie on another stands beside its pile, with a line to it.
 - A step is settled once it begins, and you can aim the next while the foot is in the air.
+- Step back, or Z, calls off all the steps that haven't landed, even two. If there are none, it takes back the last one that has. On stone, holding Z goes on stepping back. In the mud, a press acts once, however long it's held.
 - Once two fingers are on the slab together, the step is called off, and no finger aims or steps until all have lifted. Steps that were already asked for go ahead. The next touch works as usual, also after an interrupted one.
 - Matching a slab earns one star, leaving no stray step two, and never stopping as well three, so long as you take no hint. The browser keeps your best on each of the collection's eight slabs.
 - Each tab keeps the landed steps of its unfinished walk on each slab, dug-up and home-made ones too, through a reload, Back, and visits to other slabs or the mud. A new tab begins slabs afresh, though a browser's Duplicate Tab copies them. An exhibit and a link to the same dance count as two slabs, since only the exhibit keeps stars.
@@ -120,7 +121,7 @@ The proofs stop at the walking model's geometry, of which they know little but t
 - The performance begins when the last print lights, and the animal dances it to the end with its tail swinging. A `tested claim` in game.stet checks the first of those after every event of every page test.
 - The award that was earned is the one that's recorded, for the right exhibit, and it outlasts a reload and another tab's save.
 - The dance in the mud outlasts a reload, Back, a visit to a slab and another tab's dancing. It outlasts its own tab's closing only if it's the one that was changed last.
-- No one key or button takes more than a step out of the mud, and nothing that's held walks on behind the question.
+- No one press of a key or a button, however long, takes more than one landed step out of the mud without asking, and nothing that's held walks on behind the question.
 - Each tab's walk on each slab, and whether it was hinted, are kept and forgotten as "Playing" says.
 - Mirror opens the right slab, with the right title, ends held walking and calls off steps. Nothing that's done on a mirror image changes the first slab's walk or stars, however near its last foot is to landing when it's left. The button comes last on a phone.
 - A step on a mirror image is the usual one, but for a centimeter of rounding each way.

@@ -34,8 +34,10 @@ pub fn press(event: KeyEvent) {
   order = @listener.press(event, usable) else return
   match order {
     :nudge(way) => game.nudge(way)
-    :step_back => game.step_back()
     :start_over => game.start_over()
+
+    // A slab can be walked again, but what a held key took out of the mud would be gone for good.
+    :step_back => if game.venue != :mud or not event.repeat { game.step_back() }
 
     // A key that's held a little too long has still only asked once.
     :hint => if game.venue != :mud and not event.repeat { game.ask_for_hint() }
