@@ -5,8 +5,16 @@ import ./gait { Move, Pace, Pose, Turn }
 import ./link
 import ./run { Run }
 
-pub fn open_page(address: Str = "/") -> BrowserTab {
+pub fn open_page(address: Str = "/") -> BrowserTab { opened(open_blank_tab(), address) }
+
+pub fn open_on_touch_screen(width: Int, height: Int, address: Str = "/") -> BrowserTab {
   tab = open_blank_tab()
+  tab.add_touch_screen()
+  tab.resize(width, height)
+  opened(tab, address)
+}
+
+fn opened(tab: BrowserTab, address: Str) -> BrowserTab {
   tab.set_frame_rate(10)
   tab.visit(address)
 
