@@ -1,7 +1,10 @@
 // What shows on screens of each size.
-import test_tabs { BrowserTab, css }
+import test_tabs { BrowserTab, css, wait }
 
-import ./playing { dance, moves_of, offer, open_on_touch_screen, readings }
+import ./gait { Move, Pose }
+import ./link
+import ./playing { dance, moves_of, offer, open_on_touch_screen, open_page, readings }
+import ./run { Run }
 
 with test_tabs
 
@@ -34,4 +37,47 @@ test "on a narrow phone, a hint's way back shows whole" {
   tab.click("Hint")
   expect offer(tab) == ["Go back 4 steps"]
   expect_within_margins(tab, "Go back 4 steps", 320)
+}
+
+type Screen = walk | way_back | damaged_link | mud | performance
+
+// Each screen has its longest words on it.
+fn go_to(tab: BrowserTab, screen: Screen) {
+  widest = Move { pace: 140, turn: 120 }
+  slab = Run.record(Pose { x: 500, y: 300, heading: 0 }, [widest; 4])
+  tab.visit(match screen {
+    :walk | :performance => "/?slab={link.encode(slab)}"
+    :way_back => "/?slab=mirrored-stroll"
+    :damaged_link => "/?slab=012c01"
+    :mud => "/?slab=mud"
+  })
+
+  dance(tab, [widest])
+  match screen {
+    :walk | :damaged_link | :mud => {}
+    :way_back => {
+      key = tab.stored_keys(:session)[0]
+      tab.store(:session, key, "[{[`{"pace":140,"turn":0}`; 120].join(",")}]")
+      tab.reload()
+      tab.type("Turn", "120")
+      tab.click("Hint")
+      expect offer(tab) == ["Go back 120 steps"]
+    }
+    :performance => {
+      tab.press("h")
+      dance(tab, [widest; 3])
+      tab.click(css("summary"))
+    }
+  }
+}
+
+test "from 320 pixels up, all that's in the panel shows whole, inside its margins" {
+  set_time_limit(120s)
+  tab = if each(true, false) { open_on_touch_screen(390, 800) } else { open_page() }
+  go_to(tab, each(Screen.all))
+  for width in [320, 330, 344, 360, 373, 375, 390, 412, 544, 545, 800, 801, 1280] {
+    tab.resize(width, 700)
+    wait(100ms)
+    expect_within_margins(tab, css("aside *"), width)
+  }
 }
