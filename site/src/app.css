@@ -22,7 +22,7 @@ main {
 
 /* The slab is as large as it can be while all of it shows. */
 .plinth { justify-self: center; width: min(100%, (100dvh - 6rem) * 1100 / 780) }
-aside { display: grid; gap: 1.1rem; z-index: 1 }
+aside { display: grid; grid-template-columns: minmax(0, 1fr); gap: 1.1rem; z-index: 1 }
 
 /* These share the last row, so that neither pushes anything off a phone's first screen. */
 .this-slab { display: flex; flex-wrap: wrap-reverse; gap: 0.5rem }

@@ -7,7 +7,7 @@ p { margin: 0 }
 .advice { display: grid; align-content: start; min-height: 4.5em; padding-left: 0.75rem; border-left: 3px solid var(--glow) }
 .advice strong { color: var(--glow) }
 
-.sliders { display: grid; grid-template-columns: auto 1fr 4.2em; align-items: center; gap: 0.6rem }
+.sliders { display: grid; grid-template-columns: auto 1fr 4.6em; align-items: center; gap: 0.6rem }
 .sliders input { min-width: 0; width: 100% }
 .reading { text-align: right; font-variant-numeric: tabular-nums; white-space: nowrap }
 
@@ -18,6 +18,7 @@ p { margin: 0 }
 .hint, .answer { display: flex; align-items: center; gap: 0.6rem }
 .hint button { flex: none }
 .answer { flex: 1; justify-content: space-between; min-height: 2.75rem; font-size: 0.875rem; line-height: 1.25 }
+.answer button { padding-inline: 0.5rem; font-size: inherit }
 
 /* On a phone, what's needed while playing comes straight after the slab. */
 @media (max-width: 50rem) {
@@ -29,4 +30,9 @@ p { margin: 0 }
   /* The advice is off the screen, so the warning comes up to where it can be seen. */
   .advice.stuck { order: -3 }
   .buttons .primary { grid-column: auto }
+}
+
+/* On a narrow one, there's only room for the buttons' words. */
+@media (max-width: 24rem) {
+  .buttons :global(svg), .hint :global(svg) { display: none }
 }
