@@ -1,9 +1,10 @@
 // What shows on screens of each size.
 import test_tabs { BrowserTab, css, wait }
 
+import ./collection { Exhibit }
 import ./gait { Move, Pose }
 import ./link
-import ./playing { dance, moves_of, offer, open_on_touch_screen, open_page, readings }
+import ./playing { dance, moves_of, offer, open_on_touch_screen, open_page, readings, tally }
 import ./run { Run }
 
 with test_tabs
@@ -80,4 +81,41 @@ test "from 320 pixels up, all that's in the panel shows whole, inside its margin
     wait(100ms)
     expect_within_margins(tab, css("aside *"), width)
   }
+}
+
+fn expect_on_first_screen(tab: BrowserTab, width: Int, height: Int) {
+  for target in [css(".scene"), "Step", "Step back", "Start over"] {
+    box = tab.bounding_box(target)
+    expect box.x >= 0.0 and box.x + box.width <= F64(width)
+    expect box.y >= 0.0 and box.y + box.height <= F64(height)
+  }
+}
+
+test "a short phone shows the slab and its buttons, and only a swipe on the slab steers" {
+  set_time_limit(120s)
+  (width, height) = each((375, 553), (360, 560), (540, 720), (320, 480))
+  tab = open_on_touch_screen(width, height)
+  expect_on_first_screen(tab, width, height)
+  top = tab.bounding_box(css(".scene")).y
+
+  tab.finger_down("Step", 20.0, 20.0)
+  tab.finger_move("Step", 20.0, -200.0)
+  tab.finger_up()
+  wait(1500ms)
+  expect tab.bounding_box(css(".scene")).y < top - 100.0
+  expect tally(tab) == "0 of 8 prints lit, 0 stray steps"
+
+  tab.scroll_by(css(".buttons"), 0.0, -1000.0)
+  bait = Exhibit.stroll.slab().start.place().offset(175.0, 0.0)
+  tab.finger_down(css(".scene"), 400.0, 1000.0)
+  tab.finger_move(css(".scene"), bait.y, 1100.0 - bait.x)
+  tab.finger_up()
+  wait(1500ms)
+  expect tab.bounding_box(css(".scene")).y == top
+  expect tally(tab) == "1 of 8 prints lit, 0 stray steps"
+}
+
+test "on a phone that has room for them, the slab is as wide as the screen allows" {
+  tab = open_on_touch_screen(390, each(664, 800))
+  expect tab.bounding_box(css(".scene")).width == 382.0
 }
