@@ -4,7 +4,9 @@ import test_tabs { BrowserTab, css, wait }
 import ./collection { Exhibit }
 import ./gait { Move, Pose }
 import ./link
-import ./playing { dance, moves_of, offer, open_on_touch_screen, open_page, readings, tally }
+import ./playing {
+  dance, moves_of, offer, open_on_touch_screen, open_page, readings, tally, upright_screens,
+}
 import ./run { Run }
 
 with test_tabs
@@ -118,4 +120,21 @@ test "a short phone shows the slab and its buttons, and only a swipe on the slab
 test "on a phone that has room for them, the slab is as wide as the screen allows" {
   tab = open_on_touch_screen(390, each(664, 800))
   expect tab.bounding_box(css(".scene")).width == 382.0
+}
+
+test "on any upright touch screen, the slab is as large as it can be while its buttons show" {
+  set_time_limit(120s)
+  tab = open_on_touch_screen(390, 800, each("/", "/?slab=mud", "/?slab=012c01"))
+  for (width, height) in upright_screens {
+    tab.resize(width, height)
+    wait(100ms)
+    expect_on_first_screen(tab, width, height)
+
+    // In a wider window, the panel is beside the slab.
+    if width <= 800 {
+      buttons = tab.bounding_box(css(".buttons"))
+      expect tab.bounding_box(css(".scene")).width == F64(width - 8)
+        or buttons.y + buttons.height > F64(height) - 0.1
+    }
+  }
 }

@@ -7,7 +7,9 @@ import ./collection { Exhibit }
 import ./gait { Move, Pace, Pose }
 import ./geometry { Point, turn_between }
 import ./link
-import ./playing { ask_for, dance, open_page, ring, tally, twirl }
+import ./playing {
+  ask_for, dance, open_on_touch_screen, open_page, ring, tally, twirl, upright_screens,
+}
 import ./run { Run }
 
 with test_tabs
@@ -197,14 +199,24 @@ test "the numbers of piles that are under the animal's feet can be read, on any 
   expect_readable(tab)
 }
 
+// At the edge, these paces put the prints at x = 1010, 1021 and 1032.
+const close_piles: Text = "03d401860000" + "3c78".repeat(24) + "5278".repeat(4) + "6878".repeat(6)
+
 test "so can those of piles that are only 11 cm apart" {
-  // At the edge, these paces put the prints at x = 1010, 1021 and 1032.
-  tab = open_on_each_screen(
-    "03d401860000" + "3c78".repeat(24) + "5278".repeat(4) + "6878".repeat(6)
-  )
+  tab = open_on_each_screen(close_piles)
   expect tab.texts(css(".pile")) == ["×12", "×12", "×2", "×2", "×3", "×3"]
   expect tab.count(css(".leader")) >= 4
   expect_readable(tab)
+}
+
+test "they can be read on any upright touch screen, however small its slab" {
+  set_time_limit(120s)
+  tab = open_on_touch_screen(390, 800, "/?slab={each(close_piles, "0046004600e18c788c788c788c78")}")
+  for (width, height) in upright_screens {
+    tab.resize(width, height)
+    wait(100ms)
+    expect_readable(tab)
+  }
 }
 
 test "a hint's ring is above the animal, and leaves its pile's number to be read" {
