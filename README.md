@@ -116,6 +116,7 @@ The proofs stop at the walking model's geometry, of which they know little but t
 - The pointer, the keys and the sliders ask for the right moves, only the finger that steers takes a step, and the animal walks on just while Space or the mouse is held. The outline and the advice are for the next step, even while a foot is in the air, and the foot lands where the outline was.
 - The page draws the prints where they lie and in the order above, in the thumbnails too. It shows the tally, the advice's words, and the animal where it has walked to, with no jumps on the way.
 - Each pile's number is right, upright, on the slab and above the animal, and large enough on a phone either way up. The piles' middles say nothing of the dance's order. A dark left print is amber, and far duller than a lit one.
+- On an upright touch screen of 320 by 480 or more, the first screen shows the whole slab, with Step, Step back and Start over. The slab is only made smaller where they wouldn't fit, and its piles' numbers stay readable. A swipe that begins off the slab scrolls, and takes no step.
 - From 320 pixels wide upward, every button, label and reading in the panel shows whole, inside its margins, in the walk, the mud and the performance.
 - The ring is on the hint's print, above the animal and beneath the numbers. An awaited hint comes when the steps land, asking again aims, and Go back takes back as many steps as it says. At 390 by 800, the slab, the Hint button, its answer and the warning show without scrolling.
 - On the exhibits and on dug-up slabs, a player who lights the prints in order, however far off center, isn't sent back while the next is in reach. That's tested on random walks, and isn't true of every slab. Home-made ones at the slowest pace or the tightest turn have the most misses.

@@ -36,3 +36,9 @@ aside { display: grid; grid-template-columns: minmax(0, 1fr); gap: 1.1rem; z-ind
   main { grid-template-columns: minmax(0, 1fr); align-content: start; gap: 1rem; padding: 0 0.25rem 1rem }
   aside { padding: 0 0.75rem }
 }
+
+/* A slab that's stood on end leaves room for the header (60px), a gap (16px) and the buttons (44px).
+   It goes by svh, so that it keeps its size when scrolling hides the browser's bars. */
+@media (max-width: 34rem) and (orientation: portrait) and (any-pointer: coarse) {
+  .plinth { width: min(100%, (100svh - 7.5rem) * 780 / 1100) }
+}

@@ -6,8 +6,11 @@ import ./labels { Room }
 const tall_and_narrow = "(max-width: 34rem) and (orientation: portrait)"
 const small_window = "(max-width: 70rem), (max-height: 40rem)"
 
+// On these, a slab that's on end is under 370 pixels wide, and from 255 to 312.
+const small_phone = "(any-pointer: coarse) and ((max-width: 23rem) or (max-height: 40rem))"
+const short_phone = "(any-pointer: coarse) and (max-height: 35rem)"
+
 var is_on_end = Window.matches_media(tall_and_narrow)
-var is_small = Window.matches_media(small_window)
 
 pub live width = if @is_on_end { slab_height } else { slab_width }
 pub live height = if @is_on_end { slab_width } else { slab_height }
@@ -16,7 +19,16 @@ pub live height = if @is_on_end { slab_width } else { slab_height }
 pub live upright = if @is_on_end { 90.0 } else { 0.0 }
 
 // The size of text, in centimeters. The smaller the slab is drawn, the larger that has to be.
-pub live font_size = if @is_on_end { 26 } else if @is_small { 32 } else { 20 }
+pub var font_size = legible_size()
+
+fn legible_size() -> Int {
+  if not @is_on_end {
+    return if Window.matches_media(small_window) { 32 } else { 20 }
+  }
+
+  if Window.matches_media(short_phone) { return 38 }
+  if Window.matches_media(small_phone) { 32 } else { 26 }
+}
 
 // The room that three figures of that size need.
 pub live text_room = room_for(@font_size, @is_on_end)
@@ -32,7 +44,7 @@ task follow_window {
   loop {
     await Window.wait_for(["resize"])
     @is_on_end = Window.matches_media(tall_and_narrow)
-    @is_small = Window.matches_media(small_window)
+    @font_size = legible_size()
   }
 }
 

@@ -4,7 +4,7 @@ import ./gait { Print, slab_height, slab_width }
 pub data Spot { x: Int, y: Int }
 
 // How many centimeters a number takes up, along the slab's x and y.
-type Extent = Int where 1 <= it <= 60
+type Extent = Int where 1 <= it <= 70
 pub data Room { x: Extent, y: Extent }
 
 // A spot for the number of each of these prints, which is on the print unless that's taken.
@@ -30,7 +30,7 @@ fn is_free(spot: Spot, taken: [Spot], room: Room) -> Bool {
   taken.all(other => (spot.x - other.x).abs() >= room.x or (spot.y - other.y).abs() >= room.y)
 }
 
-// It looks in a grid of over 200 spots. A slab has at most 20 piles, and each blocks at most 4.
+// It looks in a grid of at least 140 spots. A slab has at most 20 piles, and each blocks at most 4.
 fn nearest_free(home: Spot, taken: [Spot], room: Room) -> Spot {
   claim is_free(result, taken, room)
 

@@ -9,8 +9,15 @@ test "a number gives way to the nearest spot that no other pile needs" {
 }
 
 test "twenty numbers find room on the slab, even in a corner" (room: Room, x: X, y: Y) {
-  homes =
-    List.filled_by(20, i => at((x + i % 5 * 11).clamp(30, 1070), (y + i / 5 * 11).clamp(30, 750)))
+  // No print is within 46 cm of the edge, so a number that stays on its own is on the slab.
+  inset = max(30, max(room.x, room.y) / 2)
+  homes = List.filled_by(
+    20,
+    i => at(
+      (x + i % 5 * 11).clamp(inset, 1100 - inset),
+      (y + i / 5 * 11).clamp(inset, 780 - inset),
+    ),
+  )
   for spot in spots_for(homes, room) {
     expect room.x / 2 <= spot.x <= 1100 - room.x / 2 and room.y / 2 <= spot.y <= 780 - room.y / 2
   }

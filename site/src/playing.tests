@@ -16,9 +16,9 @@ pub fn open_on_touch_screen(width: Int, height: Int, address: Str = "/") -> Brow
 
 // Phones and tablets, and the sizes on each side of a change in the layout.
 pub const upright_screens: List<(Int, Int)> = [
-  (320, 480), (320, 530), (320, 559), (320, 560), (320, 900), (344, 700), (359, 640), (360, 616),
-  (360, 617), (375, 553), (390, 658), (390, 659), (412, 732), (479, 480), (540, 720), (544, 545),
-  (544, 900), (545, 546), (768, 1024), (800, 801), (801, 802), (1024, 1366),
+  (320, 480), (320, 530), (320, 560), (320, 561), (320, 900), (344, 700), (360, 640), (369, 641),
+  (375, 553), (390, 658), (390, 659), (412, 732), (479, 480), (540, 720), (544, 545), (544, 900),
+  (545, 546), (768, 1024), (800, 801), (801, 802), (1024, 1366),
 ]
 
 fn opened(tab: BrowserTab, address: Str) -> BrowserTab {
