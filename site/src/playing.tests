@@ -44,6 +44,14 @@ pub fn moves_of(pairs: [(Pace, Turn)]) -> List<Move> {
 // Four steps in a small square, which light nothing and end where they began.
 pub const twirl = [Move { pace: 40, turn: 90 }; 4]
 
+// Moves the mouse to a point of the window, which mustn't be scrolled.
+pub fn move_mouse(tab: BrowserTab, x: F64, y: F64) { tab.point_at(css(".page"), x, y) }
+
+pub fn click_mouse(tab: BrowserTab) {
+  tab.pointer_down()
+  tab.pointer_up()
+}
+
 pub fn ask_for(tab: BrowserTab, move: Move) {
   tab.type("Pace", "{move.pace}")
   tab.type("Turn", "{move.turn}")

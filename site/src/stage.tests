@@ -3,7 +3,7 @@ import test_tabs { css, wait }
 
 import ./collection { Exhibit }
 import ./geometry { Point }
-import ./playing { open_page, open_straight_slab, readings, tally }
+import ./playing { click_mouse, move_mouse, open_page, open_straight_slab, readings, tally }
 
 with test_tabs
 
@@ -147,4 +147,41 @@ test "a held Space keeps the animal walking when the mouse leaves the slab" {
   tab.hover("Step")
   wait(4s)
   expect tab.texts(css(".earned strong")) == ["Matched", "Sure-footed", "Unbroken"]
+}
+
+test "after a hint has aimed, a click takes its step, even if the hand shakes" {
+  tab = open_page()
+  move_mouse(tab, 430.0, 530.0)
+  for _ in 0..2 { tab.press("h") }
+  expect tab.is_visible("That fits. Take the step.")
+  move_mouse(tab, 430.0 + each(0.0, 3.0), 530.0)
+  click_mouse(tab)
+  wait(1500ms)
+  expect tally(tab) == "1 of 8 prints lit, 0 stray steps"
+}
+
+test "a mouse that really moves takes the aim back from a hint" {
+  tab = open_page()
+  move_mouse(tab, 450.0, 530.0)
+  chased = (readings(tab), tab.attribute(css(".outline"), "transform"))
+  move_mouse(tab, 430.0, 530.0)
+  for _ in 0..2 { tab.press("h") }
+  expect tab.count(css(".dragonfly")) == 0
+  move_mouse(tab, 450.0, 530.0)
+  expect tab.count(css(".dragonfly")) == 1
+  expect (readings(tab), tab.attribute(css(".outline"), "transform")) == chased
+}
+
+test "after an arrow key has aimed, a click takes its step, and holding it walks on with that" {
+  tab = open_page()
+  move_mouse(tab, 348.0, 388.0)
+  expect readings(tab) == "63 cm, 3° right"
+  tab.press("up")
+  (held_for, lit) = each((0ms, 1), (1300ms, 2))
+  tab.pointer_down()
+  wait(held_for)
+  tab.pointer_up()
+  wait(1500ms)
+  expect readings(tab) == "80 cm, 3° right"
+  expect tally(tab) == "{lit} of 8 prints lit, 0 stray steps"
 }
