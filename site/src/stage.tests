@@ -2,7 +2,7 @@ import random
 import test_tabs { css, wait }
 
 import ./collection { Exhibit }
-import ./geometry { Point }
+import ./geometry { Point, toward }
 import ./playing { click_mouse, move_mouse, open_page, open_straight_slab, readings, tally }
 
 with test_tabs
@@ -184,4 +184,59 @@ test "after an arrow key has aimed, a click takes its step, and holding it walks
   wait(1500ms)
   expect readings(tab) == "80 cm, 3° right"
   expect tally(tab) == "{lit} of 8 prints lit, 0 stray steps"
+}
+
+type Aiming = shake | sweep | arrow | hint | slider | start_over
+
+test "however a step was aimed, a click puts the foot where the outline was" {
+  set_time_limit(4m)
+  var rng = random.new(each(0..3))
+  tab = open_page()
+  tab.click("Quick")
+  var mouse = Point { x: 400.0, y: 400.0 }
+  move_mouse(tab, mouse.x, mouse.y)
+
+  // While the keys have the aim, this is where the mouse was when they took it.
+  var rest: Point? = none
+  for _ in 0..8 {
+    for _ in 0..4 {
+      aiming = if rng.chance(0.4) { Aiming.shake } else { Aiming.all[rng.below(Aiming.all.size)] }
+      aimed = readings(tab)
+      match aiming {
+        :shake | :sweep => {
+          mouse += toward(rng.float() * 360.0) * (if aiming == :shake { 3.0 } else { 8.0 })
+          mouse = Point { x: mouse.x.round(), y: mouse.y.round() }
+          move_mouse(tab, mouse.x, mouse.y)
+          if rest is some(spot) and (mouse - spot).length() > 5.0 { rest = none }
+          expect tab.count(css(".dragonfly")) == Int(rest is none)
+          if rest is not none { expect readings(tab) == aimed }
+        }
+        :arrow => {
+          tab.press(["up", "down", "left", "right"][rng.below(4)])
+          rest = mouse
+        }
+        :hint => {
+          for _ in 0..2 { tab.press("h") }
+          if tab.count(css(".ring")) == 1 { rest = mouse }
+        }
+        :slider => {
+          tab.press_in(
+            "Turn",
+            if tab.value("Turn") == "120" { "shift+left" } else { "shift+right" },
+          )
+          rest = mouse
+        }
+        :start_over => {
+          tab.press("r")
+          rest = mouse
+        }
+      }
+    }
+
+    outline = tab.attribute(css(".outline"), "transform") else panic("no outline")
+    foot = css(if tab.count(css(".aim.left")) == 1 { ".foot.left" } else { ".foot.right" })
+    click_mouse(tab)
+    wait(800ms)
+    expect outline.cut_text(" scale").0 == tab.attribute(foot, "transform")?.cut_text(" scale").0
+  }
 }
