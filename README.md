@@ -19,6 +19,7 @@ You choose a pace and a turn for each step, and a dotted outline shows where the
 | Keys | The arrows. On a slider, Shift and an arrow go by 1 | Space, or hold it. Z steps back, R starts over, and H asks for a hint |
 | Panel | The two sliders | The Step button |
 
+- A click takes the step that the outline shows, whatever aimed it. Once the keys, a slider or a hint have aimed, or a walk has begun, the mouse takes the aim back only when it's more than 5 pixels from where it rested. Until then, holding it walks on with that same move.
 - Prints can be lit in any order. The performance is the dance that made the slab, and **Speeds and turns** lists its moves.
 - The edge refuses no step. The hips slide along a margin 120 cm inside it, so an animal that faces it treads in place, and its prints pile up.
 - Two dark prints are in one *pile* if their middles are 10 cm apart or less, whatever their feet and angles, or if a chain of such pairs joins them. Each pile shows how many dark prints it holds, as "×15", upright and above the animal. In the mud, every print that has landed counts. A lone print has no number, and thumbnails and the performance have none. A number that would lie on another stands beside its pile, with a line to it.
@@ -113,7 +114,7 @@ These are **proved**, for every slab and every walk. The proofs cover the rules,
 The proofs stop at the walking model's geometry, of which they know little but that the same move from the same pose gives the same print. So the geometry, like the page, is **only tested**, as follows. REVIEWS.md has cases that these tests miss.
 
 - Away from the edge, strides are longer at speed, and the outer foot crosses over in turns of more than 50°. The middle of each foot stays on the stone, both where the animal first stands and wherever it steps.
-- The pointer, the keys and the sliders ask for the right moves, only the finger that steers takes a step, and the animal walks on just while Space or the mouse is held. The outline and the advice are for the next step, even while a foot is in the air, and the foot lands where the outline was.
+- The pointer, the keys and the sliders ask for the right moves, only the finger that steers takes a step, and the animal walks on just while Space or the mouse is held. The outline and the advice are for the next step, even while a foot is in the air, and the foot lands where the outline was, however it was aimed.
 - The page draws the prints where they lie and in the order above, in the thumbnails too. It shows the tally, the advice's words, and the animal where it has walked to, with no jumps on the way.
 - Each pile's number is right, upright, on the slab and above the animal, and large enough on a phone either way up. The piles' middles say nothing of the dance's order. A dark left print is amber, and far duller than a lit one.
 - On an upright touch screen of 320 by 480 or more, the first screen shows the whole slab, with Step, Step back and Start over. The slab is only made smaller where they wouldn't fit, and its piles' numbers stay readable. A swipe that begins off the slab scrolls, and takes no step.
@@ -149,7 +150,7 @@ It's all in site/src.
 | The rules | gait, run, matching, attempt, rehearsal, steering, touch, coach, aiming, hints, layering, piles, labels, geometry |
 | Slabs | collection, quarry, link, venue |
 | The animal's motion | posture, performance |
-| State and input | game, progress, mud, walks, keyboard, framing, sound |
+| State and input | game, progress, mud, walks, keyboard, mouse, framing, sound |
 | Views | app, stage, stone, prints, dinosaur, controls, recital, gallery, studio, help, drawing |
 
 The page uses Stet's look, icons, dialog, shortcuts, toasts and tooltips. Space is handled by hand, since widgets/shortcuts doesn't hear a key being let go. It leaves out extra/zoomable, because dragging and the arrow keys already steer.

@@ -9,13 +9,20 @@ import ./gallery { Gallery, Mirror, Onward }
 import ./game
 import ./help { Help, Instructions }
 import ./keyboard
+import ./mouse
 import ./recital { Program }
 import ./sound
 import ./stage { Stage }
 import ./studio { Share, Studio }
 
 view Page() {
-  <div class="page dark" on.keydown={keyboard.press(event)} on.keyup={keyboard.release(event)}>
+  <div
+    class="page dark"
+    on.keydown={keyboard.press(event)}
+    on.keyup={keyboard.release(event)}
+    on.pointerover={mouse.follow(event)}
+    on.pointermove={mouse.follow(event)}
+  >
     <Masthead/>
     <main>
       <div class="plinth"><Stage/></div>

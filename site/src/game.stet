@@ -6,6 +6,7 @@ import widgets/dialog
 import ./collection { Exhibit }
 import ./gait { Move }
 import ./geometry { Point }
+import ./mouse
 import ./mud
 import ./performance { Performance }
 import ./posture { Poise }
@@ -56,9 +57,14 @@ pub fn lead_to(point: Point) { @lure = point }
 pub fn rein(move: Move) {
   @reins = move
   @lure = none
+  mouse.settle()
 }
 
-pub fn drop_lure() { rein(@aim) }
+pub fn drop_lure() {
+  @reins = @aim
+  @lure = none
+}
+
 pub fn nudge(way: Nudge) { rein(nudged(@aim, way)) }
 
 pub fn step() {

@@ -44,8 +44,17 @@ pub fn moves_of(pairs: [(Pace, Turn)]) -> List<Move> {
 // Four steps in a small square, which light nothing and end where they began.
 pub const twirl = [Move { pace: 40, turn: 90 }; 4]
 
-// Moves the mouse to a point of the window, which mustn't be scrolled.
-pub fn move_mouse(tab: BrowserTab, x: F64, y: F64) { tab.point_at(css(".page"), x, y) }
+// A point of the window, as a target and a point of that. A dialog's backdrop covers the page.
+fn located(tab: BrowserTab, x: F64, y: F64) -> (Text, F64, F64) {
+  target = css(if tab.count(css("dialog")) > 0 { "dialog" } else { ".page" })
+  box = tab.bounding_box(target)
+  (target, x - box.x, y - box.y)
+}
+
+pub fn move_mouse(tab: BrowserTab, x: F64, y: F64) {
+  (target, across, down) = located(tab, x, y)
+  tab.point_at(target, across, down)
+}
 
 pub fn click_mouse(tab: BrowserTab) {
   tab.pointer_down()

@@ -8,6 +8,7 @@ import ./framing
 import ./gait { Pose }
 import ./game
 import ./geometry { Place }
+import ./mouse
 import ./posture { Posture }
 import ./prints { Fossil, Fossils, Glows, PileNumbers, Ring, Scuffs, foot_shape }
 import ./recital { Dance }
@@ -39,12 +40,13 @@ pub view Stage() {
 }
 
 fn lead(event: PointerEvent) {
-  if not event.touch or @touch.is_steered_by(event.id) { game.lead_to(framing.point_under(event)) }
+  is_aiming = if event.touch { @touch.is_steered_by(event.id) } else { mouse.stir(event) }
+  if is_aiming { game.lead_to(framing.point_under(event)) }
 }
 
-// A mouse aims by hovering, and steps when it's pressed. A finger can't hover, so it aims while
-// it's down, and steps when it's lifted. Sliding it off the slab first calls the step off, and so
-// does a second finger.
+// A mouse aims by hovering, and pressing it takes the step that's shown, whatever aimed that. A
+// finger can't hover, so it aims while it's down, and steps when it's lifted. Sliding it off the
+// slab first calls the step off, and so does a second finger.
 fn press(event: PointerEvent) {
   if event.touch {
     // A lift that was never reported mustn't call off every touch after it.
@@ -53,7 +55,8 @@ fn press(event: PointerEvent) {
     game.drop_lure()
   }
 
-  lead(event)
+  // Some pens can't hover either.
+  if event.touch or (event.pen and game.lure is none) { lead(event) }
   if not event.touch and event.button == 0 { game.hold(:mouse_button) }
 }
 

@@ -240,3 +240,16 @@ test "however a step was aimed, a click puts the foot where the outline was" {
     expect outline.cut_text(" scale").0 == tab.attribute(foot, "transform")?.cut_text(" scale").0
   }
 }
+
+test "a mouse is at rest wherever it was left, even on a dialog or just off the slab" {
+  tab = open_page()
+  spot = each(Point { x: 300.0, y: 330.0 }, Point { x: 22.0, y: 400.0 })
+  tab.click("Help")
+  move_mouse(tab, spot.x, spot.y)
+  tab.press("escape")
+  tab.press("up")
+  move_mouse(tab, spot.x + 5.0, spot.y)
+  expect tab.count(css(".dragonfly")) == 0 and readings(tab) == "80 cm, straight"
+  move_mouse(tab, spot.x + 6.0, spot.y)
+  expect tab.count(css(".dragonfly")) == 1
+}
