@@ -2,6 +2,7 @@
 import test_tabs { BrowserTab, becomes_true, css, open_blank_tab, wait }
 
 import ./gait { Move, Pace, Pose, Turn }
+import ./geometry { Point }
 import ./link
 import ./run { Run }
 
@@ -59,6 +60,20 @@ pub fn move_mouse(tab: BrowserTab, x: F64, y: F64) {
 pub fn click_mouse(tab: BrowserTab) {
   tab.pointer_down()
   tab.pointer_up()
+}
+
+pub type Device = mouse | finger
+
+// Clicks or taps a point of the window, whatever is there.
+pub fn press_at(tab: BrowserTab, device: Device, point: Point) {
+  if device == :mouse {
+    move_mouse(tab, point.x, point.y)
+    return click_mouse(tab)
+  }
+
+  (target, across, down) = located(tab, point.x, point.y)
+  tab.finger_down(target, across, down)
+  tab.finger_up()
 }
 
 pub fn ask_for(tab: BrowserTab, move: Move) {
