@@ -26,6 +26,7 @@ You choose a pace and a turn for each step, and a dotted outline shows where the
 - A step is settled once it begins, and you can aim the next while the foot is in the air.
 - Step back, or Z, calls off all the steps that haven't landed, even two. If there are none, it takes back the last one that has. On stone, holding Z goes on stepping back. In the mud, a press acts once, however long it's held.
 - Once two fingers are on the slab together, the step is called off, and no finger aims or steps until all have lifted. Steps that were already asked for go ahead. The next touch works as usual, also after an interrupted one.
+- A second click or tap does nothing if it comes within half a second and 30 pixels of one that closed a dialog, whatever lies beneath it. After one that went to another slab, such a click can't work the slab, Step, Step back or Start over. The keys are never held up.
 - Matching a slab earns one star, leaving no stray step two, and never stopping as well three, so long as you take no hint. The browser keeps your best on each of the collection's eight slabs.
 - Each tab keeps the landed steps of its unfinished walk on each slab, dug-up and home-made ones too, through a reload, Back, and visits to other slabs or the mud. A new tab begins slabs afresh, though a browser's Duplicate Tab copies them. An exhibit and a link to the same dance count as two slabs, since only the exhibit keeps stars.
 - A walk comes back with the same lit prints, strays and pose, and Step back still undoes it. Steps that hadn't landed are called off, as Step back would do. Coming back counts as a stop, unless you then go back to the start. Start over forgets that slab's walk, and so does matching it.
@@ -125,6 +126,7 @@ The proofs stop at the walking model's geometry, of which they know little but t
 - The award that was earned is the one that's recorded, for the right exhibit, and it outlasts a reload and another tab's save.
 - The dance in the mud outlasts a reload, Back, a visit to a slab and another tab's dancing. It outlasts its own tab's closing only if it's the one that was changed last.
 - No one press of a key or a button, however long, takes more than one landed step out of the mud without asking, and nothing that's held walks on behind the question.
+- Choosing a slab or answering a question takes no step, even by a double click or tap. The second half of one that closed a dialog works no control either.
 - Each tab's walk on each slab, and whether it was hinted, are kept and forgotten as "Playing" says.
 - Mirror opens the right slab, with the right title, ends held walking and calls off steps. Nothing that's done on a mirror image changes the first slab's walk or stars, however near its last foot is to landing when it's left. The button comes last on a phone.
 - A step on a mirror image is the usual one, but for a centimeter of rounding each way.
@@ -150,7 +152,7 @@ It's all in site/src.
 | The rules | gait, run, matching, attempt, rehearsal, steering, touch, coach, aiming, hints, layering, piles, labels, geometry |
 | Slabs | collection, quarry, link, venue |
 | The animal's motion | posture, performance |
-| State and input | game, progress, mud, walks, keyboard, mouse, framing, sound |
+| State and input | game, progress, mud, walks, keyboard, mouse, double_click, framing, sound |
 | Views | app, stage, stone, prints, dinosaur, controls, recital, gallery, studio, help, drawing |
 
 The page uses Stet's look, icons, dialog, shortcuts, toasts and tooltips. Space is handled by hand, since widgets/shortcuts doesn't hear a key being let go. It leaves out extra/zoomable, because dragging and the arrow keys already steer.

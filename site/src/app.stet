@@ -5,6 +5,7 @@ import widgets/toasts
 import widgets/tooltips
 
 import ./controls { Advice, Controls, Tally }
+import ./double_click
 import ./gallery { Gallery, Mirror, Onward }
 import ./game
 import ./help { Help, Instructions }
@@ -23,12 +24,14 @@ view Page() {
     on.pointerover={mouse.follow(event)}
     on.pointermove={mouse.follow(event)}
   >
-    <Masthead/>
-    <main>
-      <div class="plinth"><Stage/></div>
-      <Panel/>
-    </main>
-    <dialog.ConfirmDialog/>
+    <double_click.Guard>
+      <Masthead/>
+      <main>
+        <div class="plinth"><Stage/></div>
+        <Panel/>
+      </main>
+      <dialog.ConfirmDialog/>
+    </double_click.Guard>
     <toasts.ToastList/>
     <tooltips.Tooltips/>
   </div>

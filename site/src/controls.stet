@@ -1,7 +1,9 @@
 // The tally of lit prints, and the controls for steering.
+import browser
 import icons { Icon }
 
 import ./coach { is_any_in_reach, judge }
+import ./double_click
 import ./gait { Move, fastest, slowest, tightest }
 import ./game { Tempo }
 
@@ -48,7 +50,7 @@ pub fn describe_turn(turn: Int) -> Text {
 pub view Controls() {
   live is_at_start = game.rehearsal.planned.claimed.is_empty()
 
-  <div class="sliders">
+  <div class="sliders" on.mount={double_click.guard_sliders(element)}>
     <label for="pace">"Pace"</label>
     <input
       id="pace"

@@ -99,12 +99,13 @@ test "nor does it work a control, when a click outside the dialog has closed it"
   device = each(Device.all)
   tab = if device == :mouse { open_page() } else { open_on_touch_screen(1280, 800) }
   dance(tab, [Move { pace: 120, turn: 30 }])
+  tab.set_frame_rate(1)
   for beneath in [
     "Step", "Step back", "Start over", "Hint", "Pace", "Turn", "Quick", "Mirror", "Make your own",
     "Slabs", "Sound", "Help",
   ] {
     point = middle_of(tab, beneath)
-    tab.click("Help")
+    tab.press_in("Help", "enter")
     press_at(tab, device, point)
     expect tab.count(css("dialog")) == 0
     wait(100ms)

@@ -3,6 +3,7 @@ import browser
 
 import ./coach { judge }
 import ./dinosaur { Dinosaur }
+import ./double_click
 import ./drawing { curve, placed, placed_on }
 import ./framing
 import ./gait { Pose }
@@ -48,6 +49,8 @@ fn lead(event: PointerEvent) {
 // finger can't hover, so it aims while it's down, and steps when it's lifted. Sliding it off the
 // slab first calls the step off, and so does a second finger.
 fn press(event: PointerEvent) {
+  if double_click.is_second(event) { return }
+
   if event.touch {
     // A lift that was never reported mustn't call off every touch after it.
     if is_only_finger(event) { @touch = Touch() }

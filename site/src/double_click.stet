@@ -1,0 +1,80 @@
+// The first half of a double click can uncover something that the second was never meant for.
+import browser
+import page
+
+// In milliseconds, and in pixels of the window.
+const longest_gap = 500.0
+const farthest = 30.0
+
+// The end of a click or a tap, and how the page stood before that had any effect.
+data Click { event: PointerEvent, was_in_dialog: Bool, address: Text }
+
+var recent = List<Click>()
+
+// This is decided when a press begins, however long it's then held.
+var is_ignoring = false
+
+// Keeps such a second press from the controls inside it. One that acts as soon as it's pressed has
+// to ask `is_second` for itself.
+pub view Guard(children: view()) {
+  <div
+    style.display="contents"
+    on.mount={listen(element)}
+    on.pointerdown={@is_ignoring = is_second(event)}
+    on.pointerup={remember(event)}
+  >
+    children()
+  </div>
+}
+
+pub fn is_second(press: PointerEvent) -> Bool {
+  @recent.any(
+    first => is_soon_after(first, press) and has_uncovered(first, press) and is_near(first, press)
+  )
+}
+
+fn remember(event: PointerEvent) {
+  if @is_ignoring { return }
+  @recent.retain(first => is_soon_after(first, event))
+  @recent.push(Click { event, was_in_dialog: page.exists("dialog"), address: Window.address() })
+}
+
+fn is_soon_after(first: Click, event: PointerEvent) -> Bool {
+  event.time_stamp - first.event.time_stamp <= longest_gap
+}
+
+fn is_near(first: Click, event: PointerEvent) -> Bool {
+  (event.client_x - first.event.client_x).hypot(event.client_y - first.event.client_y) <= farthest
+}
+
+// Closing a dialog can uncover anything. Going to another slab scrolls to the top, which can put
+// the slab or its buttons under the finger.
+fn has_uncovered(first: Click, press: PointerEvent) -> Bool {
+  if first.was_in_dialog and not page.exists("dialog") { return true }
+  if first.address == Window.address() { return false }
+  target = browser.event_of(press.handle)?.target?.as<browser.Element>()
+  target?.closest(".scene, .buttons") is not none
+}
+
+// These hear each event before any control does.
+fn listen(element: HTMLElement) {
+  // A press on a dialog's backdrop never gets as far as the Guard's own handler.
+  element.on_pointerdown(_ => @is_ignoring = false, capture: true)
+  element.on_mousedown(event => ignore_if_second(event), capture: true)
+  element.on_click(event => ignore_if_second(event), capture: true)
+
+  // If a key finds a dialog open, no click has closed that one.
+  element.on_keydown(_ => if page.exists("dialog") { @recent.clear() }, capture: true)
+}
+
+// A slider follows the touch itself. Only they are listened to, since this can delay scrolling.
+pub fn guard_sliders(element: HTMLElement) {
+  element.on_touchstart(event => if @is_ignoring { event.prevent_default() }, passive: false)
+}
+
+fn ignore_if_second(event: MouseEvent) {
+  // The count of clicks is 0 if a key pressed the button.
+  if not @is_ignoring or event.detail == 0 { return }
+  event.prevent_default()
+  event.stop_immediate_propagation()
+}
