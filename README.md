@@ -62,6 +62,17 @@ You choose a pace and a turn for each step, and a dotted outline shows where the
 - A walk that has been shown a hint of either kind earns one star at most, even if you step back to the start. A hint that went before it was shown costs nothing, and better stars that were saved stay.
 - The tab keeps that a walk was hinted along with its steps, even if it has none. Start over and Try again begin an unhinted walk, and walks that were saved before there were hints come back unhinted.
 
+### Limits
+
+- Some prints by the rim of a home-made slab need the keys or the sliders, since no point of the slab aims at them, and the page doesn't say so.
+- Only one step can wait behind the one that's in the air, so a third that's asked for quickly is dropped with no sign, even while the advice says "That fits".
+- A hint can send back a walk that's nearly finished, even on an exhibit, and Go back can't be undone.
+- Mirror scrolls to the top, so on a short phone a second tap over half a second later can land on Step or Start over, and leave a stray or wipe a walk.
+- Closing a tab loses its dance in the mud, with no warning, if another tab has changed its own mud since.
+- The performance can play out of sight, since Watch again doesn't scroll a phone back to the slab, and opening Speeds and turns can push part of the slab out of a short window.
+- Z, R and H go by the letter that's typed, so on a layout such as Russian they do nothing, and you need the buttons.
+- Until the mouse has moved on a newly loaded page, the page may not know where it rests, and then its first move takes the aim, however small.
+
 ## The rules
 
 A foot *fits* a print if it's the same foot, within 22 cm and 30°. A print that's lit can't be claimed again.
@@ -112,7 +123,7 @@ These are **proved**, for every slab and every walk. The proofs cover the rules,
 - An arrow key's nudge moves the pace to the next multiple of 20 cm, or the turn to the next of 15°, and leaves the other alone.
 - A finger steers just while it's alone on the slab. Once two have been down together, none steers until all have lifted.
 
-The proofs stop at the walking model's geometry, of which they know little but that the same move from the same pose gives the same print. So the geometry, like the page, is **only tested**, as follows. REVIEWS.md has cases that these tests miss.
+The proofs stop at the walking model's geometry, of which they know little but that the same move from the same pose gives the same print. So the geometry, like the page, is **only tested**, as follows.
 
 - Away from the edge, strides are longer at speed, and the outer foot crosses over in turns of more than 50°. The middle of each foot stays on the stone, both where the animal first stands and wherever it steps.
 - The pointer, the keys and the sliders ask for the right moves, only the finger that steers takes a step, and the animal walks on just while Space or the mouse is held. The outline and the advice are for the next step, even while a foot is in the air, and the foot lands where the outline was, however it was aimed.
@@ -140,6 +151,8 @@ That the hips are never within 70 cm of the edge is part of a pose's type. It's 
 That no two piles' numbers share their room is **checked on every call**, as each is placed. That there's always room, and that a number fits in its own, are tested.
 
 A hint's speed was **measured by hand**, in Chromium on a desktop. After 200 steps on a slab of 40 prints, the slowest that a search turned up took from 0.3 to 0.7 s, depending on the machine, and no longer on its mirror image. The time grows with the walk's length.
+
+A pen was only **tried by hand**, with simulated input. One that can't hover aims where it comes down.
 
 The sound's pitches are tested, and so is playing with it on, but nobody has listened to it.
 

@@ -1,5 +1,7 @@
 # Reviews
 
+Bugs 1 to 6 have since been mended. README.md gives the other points, most of them under "Limits".
+
 ## 2027-01-09, at e1e155c
 
 I read the rules, the state and the views, and played the built page in Chromium with a simulated mouse, pen, keys and touch, in windows from 320 to 1920 pixels wide. Moves are (pace, turn).
