@@ -1,13 +1,14 @@
 // The first half of a double click can uncover something that the second was never meant for.
 import browser
 import page
+import router
 
 // In milliseconds, and in pixels of the window.
 const longest_gap = 500.0
 const farthest = 30.0
 
 // The end of a click or a tap, and how the page stood before that had any effect.
-data Click { event: PointerEvent, was_in_dialog: Bool, address: Text }
+data Click { event: PointerEvent, was_in_dialog: Bool, slab: Text? }
 
 var recent = List<Click>()
 
@@ -36,7 +37,7 @@ pub fn is_second(press: PointerEvent) -> Bool {
 fn remember(event: PointerEvent) {
   if @is_ignoring { return }
   @recent.retain(first => is_soon_after(first, event))
-  @recent.push(Click { event, was_in_dialog: page.exists("dialog"), address: Window.address() })
+  @recent.push(Click { event, was_in_dialog: page.exists("dialog"), slab: router.query("slab") })
 }
 
 fn is_soon_after(first: Click, event: PointerEvent) -> Bool {
@@ -51,7 +52,7 @@ fn is_near(first: Click, event: PointerEvent) -> Bool {
 // the slab or its buttons under the finger.
 fn has_uncovered(first: Click, press: PointerEvent) -> Bool {
   if first.was_in_dialog and not page.exists("dialog") { return true }
-  if first.address == Window.address() { return false }
+  if first.slab == router.query("slab") { return false }
   target = browser.event_of(press.handle)?.target?.as<browser.Element>()
   target?.closest(".scene, .buttons") is not none
 }

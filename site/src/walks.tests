@@ -220,6 +220,9 @@ test "each of two tabs has, on each slab, just the walk that it left there" {
       :visit_the_mud => {
         ask_for(tab, twirl[0])
         tab.click("Make your own")
+
+        // Any sooner, the page would measure the next click, which needs the much slower Chromium.
+        wait(600ms)
         dance(tab, twirl[..1])
         tab.back()
       }
