@@ -1,9 +1,8 @@
 import test_tabs { css, wait }
 
-import ./collection { Exhibit }
 import ./playing {
-  ask_for, dance, dance_without_stopping, is_warned, moves_of, open_page, open_straight_slab,
-  readings, tally, twirl,
+  ask_for, dance, dance_without_stopping, is_warned, let_a_foot_land, moves_of, open_page,
+  open_straight_slab, readings, stroll, tally, transform, twirl,
 }
 
 with test_tabs
@@ -28,10 +27,10 @@ test "a tight turn crosses the outer foot over, and it lands where the outline w
   for _ in 0..4 { tab.press("right") }
   expect readings(tab) == "60 cm, 60° right"
   expect tab.is_visible("Next is the left foot, crossing over")
-  outline = tab.attribute(css(".outline"), "transform") else panic("no outline")
+  outline = transform(tab, ".outline")
   tab.click("Step")
   wait(2s)
-  expect outline.starts_with(tab.attribute(css(".scuff"), "transform") else panic("no scuff"))
+  expect outline.starts_with(transform(tab, ".scuff"))
 }
 
 test "a stray step can be taken back, and so can the whole walk" {
@@ -74,10 +73,8 @@ test "a slow beat takes longer, and lands in the same place" {
 test "the print that lights is the one under the foot, even out of order" {
   tab = open_straight_slab(100)
   dance(tab, [Move { pace: 70, turn: 0 }, Move { pace: 120, turn: 0 }])
-  expect tab.attribute(css(".scuff"), "transform")
-    == "translate(405.0 376.0) rotate(352.0) scale(1 -1)"
-  expect tab.attribute(css(".lit .hollow"), "transform")
-    == "translate(550.0 424.0) rotate(8.0) scale(1 1)"
+  expect transform(tab, ".scuff") == "translate(405.0 376.0) rotate(352.0) scale(1 -1)"
+  expect transform(tab, ".lit .hollow") == "translate(550.0 424.0) rotate(8.0) scale(1 1)"
 }
 
 test "the bar and the animal's flesh go by lit prints, and not by steps" {
@@ -115,11 +112,11 @@ test "the warning shows just when no move at all lights a print, and costs no st
   // It's about the next step, so it doesn't wait for this one to land.
   ask_for(tab, Move { pace: 20, turn: 120 })
   expect is_warned(tab)
-  wait(1100ms)
+  let_a_foot_land()
   expect is_warned(tab)
   for _ in 0..2 { tab.click("Step back") }
   expect not is_warned(tab)
-  dance_without_stopping(tab, Exhibit.stroll.slab().moves())
+  dance_without_stopping(tab, stroll)
   expect tab.texts(css(".advice span")) == ["Here comes the last step."]
   wait(1500ms)
   expect tab.count(css(".earned")) == 3

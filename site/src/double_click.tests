@@ -1,9 +1,11 @@
 import test_tabs { BrowserTab, css, wait }
 
-import ./collection { Exhibit }
 import ./gait { Move }
 import ./geometry { Point }
-import ./playing { Device, dance, move_mouse, open_on_touch_screen, open_page, press_at, tally }
+import ./playing {
+  Device, dance, let_a_foot_land, move_mouse, open_on_touch_screen, open_page, press_at, stroll,
+  tally,
+}
 
 with test_tabs
 
@@ -67,7 +69,7 @@ fn expect_no_effect(tab: BrowserTab, device: Device, point: Point) {
   if device == :mouse { move_mouse(tab, point.x, point.y) }
   before = tab.screen()
   press_at(tab, device, point)
-  wait(1100ms)
+  let_a_foot_land()
   expect tab.screen() == before
 }
 
@@ -153,7 +155,7 @@ test "choosing a slab outside a dialog takes no step either, however the page wa
     700,
     if chooser == "Turn it to stone" { "/?slab=mud" } else { "/" },
   )
-  if chooser != "Mirror" { dance(tab, Exhibit.stroll.slab().moves()) }
+  if chooser != "Mirror" { dance(tab, stroll) }
   tab.scroll_by(css(".scene"), 0.0, 2000.0)
   address = tab.address()
   point = press_twice(tab, :finger, chooser)

@@ -1,31 +1,33 @@
 import test_tabs { css, role, wait }
 
-import ./playing { dance, dance_without_stopping, open_page, tally }
+import ./playing {
+  dance, dance_without_stopping, open_page, stars_in_the_collection, stroll, tally,
+}
 
 with test_tabs
 
 test "stars are kept after a reload, and only a matched slab gives its route away" {
   tab = open_page()
-  dance(tab, Exhibit.stroll.slab().moves())
+  dance(tab, stroll)
   tab.click("Next slab")
   expect tab.is_visible("The Dash") and tally(tab) == "0 of 11 prints lit, 0 stray steps"
   tab.reload()
+  expect stars_in_the_collection(tab)[..3] == [2, 0, 0]
   tab.click("Slabs")
-  expect tab.texts(css(".stars"))[..3] == ["★★☆", "☆☆☆", "☆☆☆"]
   expect tab.count(css(".route")) == 1 and tab.has_text(css(".current"), "The Dash")
 }
 
 test "an unbroken dance earns three stars, which a worse one doesn't take away" {
   tab = open_page()
-  moves = Exhibit.stroll.slab().moves()
-  dance_without_stopping(tab, moves)
+  dance_without_stopping(tab, stroll)
   wait(1500ms)
   expect tab.count(css(".earned")) == 3
   tab.click("Try again")
-  dance(tab, moves)
+  dance(tab, stroll)
   expect tab.count(css(".earned")) == 2
+  expect stars_in_the_collection(tab)[0] == 3
   tab.click("Slabs")
-  expect tab.texts(css(".stars"))[0] == "★★★"
+  expect tab.texts(css(".current span:first-of-type")) == ["The Morning Stroll"]
 }
 
 test "choosing a slab in the middle of a step starts it afresh, and Back returns" {

@@ -2,13 +2,9 @@
 // x = 450, 550, 650 and 750, and a step takes 900 ms.
 import test_tabs { BrowserTab, css, wait }
 
-import ./playing { open_page, open_straight_slab, readings, tally }
+import ./playing { let_a_foot_land, open_page, open_straight_slab, readings, tally, transform }
 
 with test_tabs
-
-fn transform(tab: BrowserTab, selector: Str) -> Text {
-  tab.attribute(css(selector), "transform") else panic("no transform")
-}
 
 test "the next step is aimed from where the one in the air will end" {
   tab = open_straight_slab(100)
@@ -54,7 +50,7 @@ test "in the mud, a step in the air is counted, but has left no print" {
   tab = open_page("/?slab=mud")
   tab.click("Step")
   expect tab.has_text(css("aside"), "1 step so far.") and tab.count(css(".fossil")) == 0
-  wait(1100ms)
+  let_a_foot_land()
   expect tab.count(css(".fossil")) == 1
 }
 
@@ -130,6 +126,6 @@ test "an animal that starts outside the margin walks in from where it stands" {
   tab.type("Pace", "100")
   tab.click("Step")
   expect transform(tab, ".pelvis") == "translate(70.0 70.0) rotate(45.0)"
-  wait(1100ms)
+  let_a_foot_land()
   expect transform(tab, ".pelvis") == "translate(141.0 141.0) rotate(45.0)"
 }

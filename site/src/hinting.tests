@@ -1,16 +1,15 @@
 // Hints, as the page gives them.
-import test_tabs { css, open_blank_tab, wait }
+import test_tabs { css, wait }
 
 import ./collection { Exhibit }
 import ./gait { Move }
 import ./playing {
-  ask_for, dance, dance_without_stopping, follow_the_hints, is_warned, moves_of, offer, open_page,
-  readings, ring, tally, twirl,
+  ask_for, dance, dance_without_stopping, follow_the_hints, is_warned, let_a_foot_land, moves_of,
+  offer, open_in_window, open_on_touch_screen, open_page, readings, ring, straight_on, stroll,
+  tally, twirl,
 }
 
 with test_tabs
-
-const stroll: List<Move> = Exhibit.stroll.slab().moves()
 
 test "a hint rings the next print, aims when it's asked again, and waits for a foot to land" {
   tab = open_page()
@@ -99,7 +98,7 @@ test "asking ends held walking, and the hint comes when both steps have landed" 
   tab.key_down("space")
   tab.type("Turn", "90")
   for _ in 0..2 { tab.press("h") }
-  wait(1100ms)
+  let_a_foot_land()
   expect tally(tab) == "1 of 8 prints lit, 0 stray steps" and ring(tab) == "no ring"
   tab.key_repeat("space")
   wait(3s)
@@ -113,7 +112,7 @@ test "a hint, shown or awaited, outlasts aiming and nothing else" {
   tab = open_page()
   ask_for(tab, stroll[0])
   is_shown = each(true, false)
-  if is_shown { wait(1100ms) }
+  if is_shown { let_a_foot_land() }
   tab.press("h")
   tab.press("left")
   tab.type("Pace", "90")
@@ -165,7 +164,6 @@ test "the mud has no hints and no warning, and H doesn't even end held walking t
 
 test "the hints lead through the piles of a slab that was danced into the edge" {
   set_time_limit(120s)
-  straight_on = [Move { pace: 60, turn: 0 }; 40]
   tab = open_page("/?slab=mud")
   dance(tab, straight_on)
   expect not tab.is_visible("Hint") and not is_warned(tab)
@@ -177,11 +175,7 @@ test "the hints lead through the piles of a slab that was danced into the edge" 
 
 test "on a phone, the slab, the Hint button, its answer and the warning all show at once" {
   set_time_limit(120s)
-  tab = open_blank_tab()
-  tab.set_frame_rate(10)
-  if each(true, false) { tab.add_touch_screen() }
-  tab.resize(390, 800)
-  tab.visit("/")
+  tab = if each(true, false) { open_on_touch_screen(390, 800) } else { open_in_window(390, 800) }
   button = tab.bounding_box("Hint")
   for is_stuck in [false, true] {
     tab.click("Hint")
@@ -195,7 +189,7 @@ test "on a phone, the slab, the Hint button, its answer and the warning all show
     expect tab.bounding_box("Hint") == button and not tab.overflows_horizontally(css("html"))
     for _ in 0..8 { tab.press("right") }
     tab.press("space")
-    wait(1100ms)
+    let_a_foot_land()
   }
 }
 

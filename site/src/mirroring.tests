@@ -1,30 +1,22 @@
 // Mirror images, as the page gives them.
-import test_tabs { BrowserTab, css, open_blank_tab, wait }
+import test_tabs { BrowserTab, css, wait }
 
 import ./collection { Exhibit }
 import ./gait { Move, Pose }
 import ./link
 import ./playing {
-  ask_for, dance, dance_without_stopping, is_warned, moves_of, offer, open_page, readings, ring,
-  tally,
+  ask_for, dance, dance_without_stopping, is_warned, let_a_foot_land, moves_of, offer,
+  open_on_touch_screen, open_page, readings, ring, stars_in_the_collection, stroll, tally,
+  transform,
 }
 import ./run { Run }
 
 with test_tabs
 
-const stroll: List<Move> = Exhibit.stroll.slab().moves()
-
 const mirrored_stroll: List<Move> =
   moves_of([(80, 0), (80, 0), (80, -15), (80, -30), (80, -15), (80, 30), (80, 30), (80, 15)])
 
 fn title(tab: BrowserTab) -> Text { tab.texts(css("aside h2")).join(", ") }
-
-fn stars_in_the_collection(tab: BrowserTab) -> Text {
-  tab.click("Slabs")
-  stars = tab.texts(css(".stars"))[0]
-  tab.click("Close")
-  stars
-}
 
 fn has_print(tab: BrowserTab, side: Str, x: Int, y: Int) -> Bool {
   tab.count(css(".fossil.{side} .hollow[transform^='translate({x}.0 {y}.0)']")) == 1
@@ -37,7 +29,7 @@ test "Mirror flips the prints, their colors, their toes and the animal" {
   expect title(tab) == "The Morning Stroll, mirrored"
   expect tally(tab) == "0 of 8 prints lit, 0 stray steps"
     and tab.is_visible("Next is the right foot")
-  expect tab.attribute(css(".pelvis"), "transform") == "translate(849.0 387.0) rotate(195.0)"
+  expect transform(tab, ".pelvis") == "translate(849.0 387.0) rotate(195.0)"
   expect has_print(tab, "right", 739, 333) and has_print(tab, "left", 650, 358)
   expect tab.count(css(".hollow[transform='translate(739.0 333.0) rotate(203.0) scale(1 1)']")) == 1
 }
@@ -61,7 +53,7 @@ test "a mirror image plays as a dug-up slab does, and the collection keeps no st
     "80 cm, 30° right", "80 cm, 30° right", "80 cm, 15° right",
   ]
 
-  expect stars_in_the_collection(tab) == "☆☆☆" and tab.stored(:local, "progress") is none
+  expect stars_in_the_collection(tab)[0] == 0 and tab.stored(:local, "progress") is none
   tab.click("Mirror")
   expect title(tab) == "The Morning Stroll" and tally(tab) == "0 of 8 prints lit, 0 stray steps"
   expect not tab.is_visible("Dance recovered")
@@ -104,7 +96,7 @@ test "Mirror goes to and fro between two half-done walks, and the exhibit keeps 
   tab.click("Mirror")
   expect tally(tab) == "3 of 8 prints lit, 0 stray steps"
   dance(tab, stroll[3..])
-  expect stars_in_the_collection(tab) == "★★☆"
+  expect stars_in_the_collection(tab)[0] == 2
 }
 
 test "a mirror image has the warning and hints, which cost the first slab nothing" {
@@ -173,7 +165,7 @@ test "however near its last foot is to landing, a mirror image leaves the first 
   wait(each(700ms, 800ms, 900ms, 1s))
   if each(true, false) { tab.click("Mirror") } else { tab.back() }
   wait(2s)
-  expect tally(tab) == "2 of 8 prints lit, 0 stray steps" and stars_in_the_collection(tab) == "☆☆☆"
+  expect tally(tab) == "2 of 8 prints lit, 0 stray steps" and stars_in_the_collection(tab)[0] == 0
 }
 
 test "Space, pressed once too often after a match, doesn't press Mirror again" {
@@ -183,18 +175,14 @@ test "Space, pressed once too often after a match, doesn't press Mirror again" {
   tab.click("Mirror")
   tab.press("enter")
   for key in ["up", "right", "space"] { tab.press(key) }
-  wait(1100ms)
+  let_a_foot_land()
   tab.press("space")
   expect title(tab) == "The Morning Stroll, mirrored" and tab.is_visible("Dance recovered")
 }
 
 test "on a phone, Mirror comes last, and pressing it brings back the first screen as it was" {
   set_time_limit(120s)
-  tab = open_blank_tab()
-  tab.set_frame_rate(10)
-  tab.add_touch_screen()
-  tab.resize(390, 800)
-  tab.visit("/")
+  tab = open_on_touch_screen(390, 800)
   first_screen = css(".scene, .buttons, .hint, .tally, .advice")
   boxes = tab.bounding_boxes(first_screen)
   for _ in 0..2 {
@@ -209,11 +197,8 @@ test "on a phone, Mirror comes last, and pressing it brings back the first scree
 
 test "the last row doesn't widen the panel on a narrow phone, or on one that's on its side" {
   set_time_limit(120s)
-  tab = open_blank_tab()
-  tab.add_touch_screen()
   (width, height) = each((320, 568), (844, 390))
-  tab.resize(width, height)
-  tab.visit("/?slab=mud")
+  tab = open_on_touch_screen(width, height, "/?slab=mud")
   without_it = tab.bounding_box(css(".buttons")).width
   tab.visit("/?slab=mirrored-stroll")
   expect tab.bounding_box(css(".this-slab")).width == without_it

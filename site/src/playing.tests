@@ -1,12 +1,19 @@
 // Helpers for playing the page as a person would.
 import test_tabs { BrowserTab, becomes_true, css, open_blank_tab, wait }
 
+import ./collection { Exhibit }
 import ./gait { Move, Pace, Pose, Turn }
 import ./geometry { Point }
 import ./link
 import ./run { Run }
 
 pub fn open_page(address: Str = "/") -> BrowserTab { opened(open_blank_tab(), address) }
+
+pub fn open_in_window(width: Int, height: Int) -> BrowserTab {
+  tab = open_blank_tab()
+  tab.resize(width, height)
+  opened(tab, "/")
+}
 
 pub fn open_on_touch_screen(width: Int, height: Int, address: Str = "/") -> BrowserTab {
   tab = open_blank_tab()
@@ -38,9 +45,28 @@ pub fn is_warned(tab: BrowserTab) -> Bool {
   tab.texts(css(".advice span")) == ["No print is in reach. Step back, or take a hint."]
 }
 
+// How many stars the collection shows for each exhibit.
+pub fn stars_in_the_collection(tab: BrowserTab) -> List<Int> {
+  tab.click("Slabs")
+  rows = tab.texts(css(".stars"))
+  tab.click("Close")
+  rows.map(row => ["☆☆☆", "★☆☆", "★★☆", "★★★"].find(row) else panic("odd stars: {row}"))
+}
+
+// Where a shape is drawn, and which way it faces.
+pub fn transform(tab: BrowserTab, selector: Str, text: Str? = none) -> Text {
+  tab.attribute(css(selector, text: text), "transform") else panic("{selector} has no transform")
+}
+
 pub fn moves_of(pairs: [(Pace, Turn)]) -> List<Move> {
   pairs.map(((pace, turn)) => Move { pace, turn })
 }
+
+// The recorded moves of the slab that the page opens with.
+pub const stroll: List<Move> = Exhibit.stroll.slab().moves()
+
+// In the mud, this walks into the edge, where its prints pile up.
+pub const straight_on = [Move { pace: 60, turn: 0 }; 40]
 
 // Four steps in a small square, which light nothing and end where they began.
 pub const twirl = [Move { pace: 40, turn: 90 }; 4]
@@ -82,10 +108,13 @@ pub fn ask_for(tab: BrowserTab, move: Move) {
   tab.click("Step")
 }
 
+// A step takes 900 ms at the Steady beat, and these tabs draw a frame every 100.
+pub fn let_a_foot_land() { wait(1100ms) }
+
 pub fn dance(tab: BrowserTab, moves: [Move]) {
   for move in moves {
     ask_for(tab, move)
-    wait(1100ms)
+    let_a_foot_land()
   }
 }
 
@@ -134,7 +163,7 @@ pub fn follow_the_hints(tab: BrowserTab) -> Int {
       expect tab.count(css(".ring")) == Int(key == "h")
     }
 
-    wait(1100ms)
+    let_a_foot_land()
     steps += 1
   }
 

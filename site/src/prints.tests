@@ -8,20 +8,12 @@ import ./gait { Move, Pace, Pose }
 import ./geometry { Point, turn_between }
 import ./link
 import ./playing {
-  ask_for, dance, open_on_touch_screen, open_page, ring, tally, twirl, upright_screens,
+  ask_for, dance, let_a_foot_land, open_on_touch_screen, open_page, ring, straight_on, tally,
+  transform, twirl, upright_screens,
 }
 import ./run { Run }
 
 with test_tabs
-
-// The transform of the nth print, from the bottom of the heap to the top.
-fn fossil_at(tab: BrowserTab, n: Int) -> Text {
-  tab.attribute(css(".fossil:nth-of-type({n}) .hollow"), "transform") else panic("no transform")
-}
-
-fn mark_at(tab: BrowserTab, n: Int) -> Text {
-  tab.attribute(css(".current .mark:nth-of-type({n})"), "transform") else panic("no transform")
-}
 
 fn transform_of(print: Print) -> Text {
   mirror = if print.side == :left { -1 } else { 1 }
@@ -35,7 +27,7 @@ test "every print is drawn in its place, from left to right and then from top to
   prints = exhibit.slab().prints().sorted_by(print => print.x * 1000 + print.y)
   expect tab.count(css(".fossil")) == prints.size
   for i, print in prints {
-    expect fossil_at(tab, i + 1) == transform_of(print)
+    expect transform(tab, ".fossil:nth-of-type({i + 1}) .hollow") == transform_of(print)
     expect tab.count(css(".fossil.{print.side.name}:nth-of-type({i + 1})")) == 1
   }
 }
@@ -46,7 +38,8 @@ test "a thumbnail's prints are drawn in that order too" {
   prints = Exhibit.clover.slab().prints().sorted_by(print => print.x * 1000 + print.y)
   expect tab.count(css(".current .mark")) == prints.size
   for i, print in prints {
-    expect mark_at(tab, i + 1) == "{transform_of(print)} scale(1.4)"
+    expect transform(tab, ".current .mark:nth-of-type({i + 1})")
+      == "{transform_of(print)} scale(1.4)"
   }
 }
 
@@ -58,7 +51,7 @@ test "the prints of a first lap, once they're lit, don't hide those of a second"
   dance(tab, moves[..6])
   expect tally(tab) == "6 of 12 prints lit, 0 stray steps"
   for i, print in slab.prints()[6..].sorted_by(print => print.x) {
-    expect fossil_at(tab, i + 7) == transform_of(print)
+    expect transform(tab, ".fossil:nth-of-type({i + 7}) .hollow") == transform_of(print)
     expect tab.count(css(".lit:nth-of-type({i + 1})")) == 1
   }
 }
@@ -68,13 +61,11 @@ fn numbers(tab: BrowserTab) -> List<Text> {
   words = tab.texts(css(".pile"))
   List
     .filled_by(words.size, i => {
-      transform = tab.attribute(css(".pile:nth-of-type({i + 1})"), "transform")
-      "{words[i]} at {(transform else panic("no transform")).cut(')').0.replace("translate(", "")}"
+      place = transform(tab, ".pile:nth-of-type({i + 1})").cut(')').0
+      "{words[i]} at {place.replace("translate(", "")}"
     })
     .sorted()
 }
-
-const straight_on = [Move { pace: 60, turn: 0 }; 40]
 
 test "the prints that pile up at the edge are counted, in the mud and on its stone" {
   set_time_limit(120s)
@@ -164,7 +155,7 @@ test "in the mud, a print joins its pile when it lands" {
   dance(tab, twirl)
   ask_for(tab, twirl[0])
   expect numbers(tab) == []
-  wait(1100ms)
+  let_a_foot_land()
   expect tab.texts(css(".pile")) == ["×2"]
 }
 

@@ -1,40 +1,34 @@
 import test_tabs { BrowserTab, css, wait }
 
 import ./link
-import ./playing { dance, dance_without_stopping, open_page, tally, twirl }
+import ./playing {
+  dance, dance_without_stopping, open_page, stars_in_the_collection, stroll, tally, twirl,
+}
 
 with test_tabs
 
-// The stars that the gallery shows for each exhibit, after a reload.
-fn kept_stars(tab: BrowserTab) -> List<Int> {
-  tab.reload()
-  tab.click("Slabs")
-  stars = tab.texts(css(".stars")).map(text => text.replace("☆", "").char_count())
-  tab.click("Close")
-  stars
-}
-
 test "a match with stray steps is kept as one star, until a better one" {
   tab = open_page()
-  moves = Exhibit.stroll.slab().moves()
   dance(tab, twirl)
-  dance(tab, moves)
+  dance(tab, stroll)
   expect tab.texts(css(".earned strong")) == ["Matched"]
-  expect kept_stars(tab) == [1, 0, 0, 0, 0, 0, 0, 0]
-  dance(tab, moves)
-  expect kept_stars(tab) == [2, 0, 0, 0, 0, 0, 0, 0]
+  tab.reload()
+  expect stars_in_the_collection(tab) == [1, 0, 0, 0, 0, 0, 0, 0]
+  dance(tab, stroll)
+  tab.reload()
+  expect stars_in_the_collection(tab) == [2, 0, 0, 0, 0, 0, 0, 0]
 }
 
 test "stepping back in the middle of a walk costs the third star" {
   tab = open_page()
-  moves = Exhibit.stroll.slab().moves()
-  dance_without_stopping(tab, moves[..3])
+  dance_without_stopping(tab, stroll[..3])
   tab.press("z")
   expect tally(tab) == "2 of 8 prints lit, 0 stray steps"
-  dance_without_stopping(tab, moves[2..])
+  dance_without_stopping(tab, stroll[2..])
   wait(1500ms)
   expect tab.texts(css(".earned strong")) == ["Matched", "Sure-footed"]
-  expect kept_stars(tab) == [2, 0, 0, 0, 0, 0, 0, 0]
+  tab.reload()
+  expect stars_in_the_collection(tab) == [2, 0, 0, 0, 0, 0, 0, 0]
 }
 
 test "two tabs that finish on the same beat keep each other's stars" {
@@ -47,7 +41,8 @@ test "two tabs that finish on the same beat keep each other's stars" {
   dance_without_stopping(first, dash[10..])
   dance_without_stopping(second, pirouette[10..])
   wait(1500ms)
-  expect kept_stars(first) == [0, 2, 2, 0, 0, 0, 0, 0]
+  first.reload()
+  expect stars_in_the_collection(first) == [0, 2, 2, 0, 0, 0, 0, 0]
 }
 
 test "no stars are kept for a slab from a link, or for one that's left before the last foot lands" {
@@ -62,15 +57,18 @@ test "no stars are kept for a slab from a link, or for one that's left before th
   tab.click("Slabs")
   tab.click(css("nav a:last-child"))
   wait(2s)
-  expect kept_stars(tab) == [0, 0, 0, 0, 0, 0, 0, 0]
+  tab.reload()
+  expect stars_in_the_collection(tab) == [0, 0, 0, 0, 0, 0, 0, 0]
 }
 
 test "saved stars are read back, even if they've been tampered with" {
   tab = open_page()
   tab.store(:local, "progress", `{"stars":{"dash":1,"eight":99,"clover":-5,"tangle":3,"waltz":2}}`)
-  expect kept_stars(tab) == [0, 1, 0, 3, 0, 0, 0, 3]
+  tab.reload()
+  expect stars_in_the_collection(tab) == [0, 1, 0, 3, 0, 0, 0, 3]
   tab.click("Slabs")
   expect tab.count(css(".route")) == 3
   tab.store(:local, "progress", "fossilized")
-  expect kept_stars(tab) == [0, 0, 0, 0, 0, 0, 0, 0]
+  tab.reload()
+  expect stars_in_the_collection(tab) == [0, 0, 0, 0, 0, 0, 0, 0]
 }

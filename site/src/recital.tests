@@ -1,12 +1,9 @@
 import test_tabs { css, role, wait }
 
-import ./collection { Exhibit }
 import ./gait { Pace }
-import ./playing { dance, open_page, open_straight_slab, tally, twirl }
+import ./playing { dance, open_page, open_straight_slab, stroll, tally, transform, twirl }
 
 with test_tabs
-
-const stroll: List<Move> = Exhibit.stroll.slab().moves()
 
 test "matching the slab starts the performance, which goes through every print in order" {
   tab = open_page()
@@ -33,14 +30,13 @@ test "the performance is the recorded dance, without the player's strays or erro
   expect tab.texts(css(".order")) == ["1", "2", "3", "4"] and tab.count(css(".fossil")) == 4
   expect tab.count(css(".score li")) == 4 and tab.count(role(:img, "100 cm, straight")) == 4
   for i, place in ["450.0 376.0", "550.0 424.0", "650.0 376.0", "750.0 424.0"] {
-    expect tab.attribute(css(".order", text: "{i + 1}"), "transform")
-      == "translate({place}) rotate(0.0)"
+    expect transform(tab, ".order", text: "{i + 1}") == "translate({place}) rotate(0.0)"
   }
 
   // The animal ends with its feet in the last two prints.
-  expect tab.attribute(css(".dancer .foot.left"), "transform")
+  expect transform(tab, ".dancer .foot.left")
     == "translate(650.0 376.0) rotate(352.0) scale(1 -1) scale(0.85)"
-  expect tab.attribute(css(".dancer .foot.right"), "transform")
+  expect transform(tab, ".dancer .foot.right")
     == "translate(750.0 424.0) rotate(8.0) scale(1 1) scale(0.85)"
 }
 
@@ -66,8 +62,7 @@ test "the tail swings to both sides during the performance" {
   var offsets = List<F64>()
   while tab.count(css(".order")) < 4 {
     // The transform begins "translate(X Y)".
-    transform = tab.attribute(css(".tail-fan"), "transform") else panic("no tail")
-    y = (transform.cut(')').0.cut(' ').1 else "").to_float() else panic("no y")
+    y = (transform(tab, ".tail-fan").cut(')').0.cut(' ').1 else "").to_float() else panic("no y")
     offsets.push(y - 400.0)
     wait(100ms)
   }

@@ -3,7 +3,9 @@ import test_tabs { css, wait }
 
 import ./collection { Exhibit }
 import ./geometry { Point, toward }
-import ./playing { click_mouse, move_mouse, open_page, open_straight_slab, readings, tally }
+import ./playing {
+  click_mouse, move_mouse, open_page, open_straight_slab, readings, tally, transform,
+}
 
 with test_tabs
 
@@ -163,13 +165,13 @@ test "after a hint has aimed, a click takes its step, even if the hand shakes" {
 test "a mouse that really moves takes the aim back from a hint" {
   tab = open_page()
   move_mouse(tab, 450.0, 530.0)
-  chased = (readings(tab), tab.attribute(css(".outline"), "transform"))
+  chased = (readings(tab), transform(tab, ".outline"))
   move_mouse(tab, 430.0, 530.0)
   for _ in 0..2 { tab.press("h") }
   expect tab.count(css(".dragonfly")) == 0
   move_mouse(tab, 450.0, 530.0)
   expect tab.count(css(".dragonfly")) == 1
-  expect (readings(tab), tab.attribute(css(".outline"), "transform")) == chased
+  expect (readings(tab), transform(tab, ".outline")) == chased
 }
 
 test "after an arrow key has aimed, a click takes its step, and holding it walks on with that" {
@@ -233,11 +235,11 @@ test "however a step was aimed, a click puts the foot where the outline was" {
       }
     }
 
-    outline = tab.attribute(css(".outline"), "transform") else panic("no outline")
-    foot = css(if tab.count(css(".aim.left")) == 1 { ".foot.left" } else { ".foot.right" })
+    outline = transform(tab, ".outline")
+    foot = if tab.count(css(".aim.left")) == 1 { ".foot.left" } else { ".foot.right" }
     click_mouse(tab)
     wait(800ms)
-    expect outline.cut_text(" scale").0 == tab.attribute(foot, "transform")?.cut_text(" scale").0
+    expect outline.cut_text(" scale").0 == transform(tab, foot).cut_text(" scale").0
   }
 }
 

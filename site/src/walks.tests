@@ -4,20 +4,19 @@ import test_tabs { BrowserTab, css, wait }
 import ./attempt { replay }
 import ./collection { Exhibit }
 import ./playing {
-  ask_for, dance, dance_without_stopping, follow_the_hints, open_page, ring, tally, twirl,
+  ask_for, dance, dance_without_stopping, follow_the_hints, let_a_foot_land, open_page, ring,
+  stars_in_the_collection, stroll, tally, transform, twirl,
 }
 
 with test_tabs
-
-const stroll: List<Move> = Exhibit.stroll.slab().moves()
 
 fn visit_exhibit(tab: BrowserTab, exhibit: Exhibit) {
   tab.click("Slabs")
   tab.click(css("nav a[href$='={exhibit.name}']"))
 }
 
-fn stance(tab: BrowserTab) -> List<Text?> {
-  [".pelvis", ".foot.left", ".foot.right"].map(part => tab.attribute(css(part), "transform"))
+fn stance(tab: BrowserTab) -> List<Text> {
+  [".pelvis", ".foot.left", ".foot.right"].map(part => transform(tab, part))
 }
 
 test "a half-done walk outlasts other slabs, the mud and a reload, until it's started over" {
@@ -51,8 +50,7 @@ test "a foot in the air isn't kept, coming back costs the third star, and a matc
   expect tab.stored_keys(:session).is_empty()
   tab.reload()
   expect tally(tab) == "0 of 8 prints lit, 0 stray steps"
-  tab.click("Slabs")
-  expect tab.texts(css(".current .stars")) == ["★★☆"]
+  expect stars_in_the_collection(tab)[0] == 2
 }
 
 test "a dug-up slab and a home-made one each keep their walk through Back and Forward" {
@@ -131,15 +129,14 @@ test "a hint outlasts a reload and stepping back, until Try again, and better st
 
   tab.click("Try again")
   expect follow_the_hints(tab) == 8 and tab.count(css(".earned")) == 1
-  tab.click("Slabs")
-  expect tab.texts(css(".current .stars")) == ["★★★"]
+  expect stars_in_the_collection(tab)[0] == 3
 }
 
 test "an awaited hint is kept once it shows, and so is one that offers to go back" {
   tab = open_page()
   ask_for(tab, each(stroll[0], Move { pace: 20, turn: 120 }))
   tab.press("h")
-  wait(1100ms)
+  let_a_foot_land()
   tab.reload()
   tab.click("Step back")
   expect stars_for_the_stroll(tab) == 1
