@@ -1,7 +1,7 @@
 import test_tabs { css, wait }
 
 import ./playing {
-  ask_for, dance, dance_without_stopping, is_warned, let_a_foot_land, moves_of, open_page,
+  ask_for, dance, dance_without_stopping, hold_key, is_warned, let_a_foot_land, moves_of, open_page,
   open_straight_slab, readings, stroll, tally, transform, twirl,
 }
 
@@ -42,6 +42,13 @@ test "a stray step can be taken back, and so can the whole walk" {
   expect tally(tab) == "1 of 8 prints lit, 0 stray steps" and tab.count(css(".scuff")) == 0
   tab.click("Start over")
   expect tally(tab) == "0 of 8 prints lit, 0 stray steps" and tab.count(css(".lit")) == 0
+}
+
+test "on stone, a held Z goes on stepping back" {
+  tab = open_page()
+  dance(tab, moves_of([(80, 0), (80, 0), (80, 15), (80, 30)]))
+  hold_key(tab, "z", 2)
+  expect tally(tab) == "1 of 8 prints lit, 0 stray steps"
 }
 
 test "holding Space keeps the animal walking, until it's let go or the tab is left" {

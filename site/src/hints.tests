@@ -1,3 +1,4 @@
+// The search for a way on. What the page does with it is tested in hints_on_the_page.tests.
 import random
 
 import ./attempt { replay }

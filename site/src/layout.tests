@@ -5,7 +5,8 @@ import ./collection { Exhibit }
 import ./gait { Move, Pose }
 import ./link
 import ./playing {
-  dance, moves_of, offer, open_on_touch_screen, open_page, readings, tally, upright_screens,
+  bait, dance, is_warned, let_a_foot_land, moves_of, offer, open_in_window, open_on_touch_screen,
+  open_page, readings, tally, upright_screens,
 }
 import ./run { Run }
 
@@ -108,7 +109,6 @@ test "a short phone shows the slab and its buttons, and only a swipe on the slab
   expect tally(tab) == "0 of 8 prints lit, 0 stray steps"
 
   tab.scroll_by(css(".buttons"), 0.0, -1000.0)
-  bait = Exhibit.stroll.slab().start.place().offset(175.0, 0.0)
   tab.finger_down(css(".scene"), 400.0, 1000.0)
   tab.finger_move(css(".scene"), bait.y, 1100.0 - bait.x)
   tab.finger_up()
@@ -137,4 +137,63 @@ test "on any upright touch screen, the slab is as large as it can be while its b
         or buttons.y + buttons.height > F64(height) - 0.1
     }
   }
+}
+
+test "on a phone the slab stands on end, fits the screen, and follows a finger" {
+  tab = open_page()
+  tab.resize(390, 800)
+  wait(200ms)
+  expect tab.attribute(css(".scene"), "viewBox") == "0 0 780 1100"
+  box = tab.bounding_box(css(".scene"))
+  expect box.x >= 0.0 and box.x + box.width <= 390.0 and box.y + box.height <= 800.0
+  tab.finger_down(css(".scene"), bait.y, 1100.0 - bait.x)
+  tab.finger_up()
+  wait(1500ms)
+  expect tally(tab) == "1 of 8 prints lit, 0 stray steps"
+}
+
+test "on a phone, the slab, the Hint button, its answer and the warning all show at once" {
+  set_time_limit(120s)
+  tab = if each(true, false) { open_on_touch_screen(390, 800) } else { open_in_window(390, 800) }
+  button = tab.bounding_box("Hint")
+  for is_stuck in [false, true] {
+    tab.click("Hint")
+    expect offer(tab).size == Int(is_stuck) and is_warned(tab) == is_stuck
+    for part in [".scene", ".hint", ".answer p", if is_stuck { ".advice" } else { ".tally p" }] {
+      for box in tab.bounding_boxes(css(part)) {
+        expect box.y >= 0.0 and box.y + box.height <= 800.0 and box.x + box.width <= 390.0
+      }
+    }
+
+    expect tab.bounding_box("Hint") == button and not tab.overflows_horizontally(css("html"))
+    for _ in 0..8 { tab.press("right") }
+    tab.press("space")
+    let_a_foot_land()
+  }
+}
+
+test "on a phone, Mirror comes last, and pressing it brings back the first screen as it was" {
+  set_time_limit(120s)
+  tab = open_on_touch_screen(390, 800)
+  first_screen = css(".scene, .buttons, .hint, .tally, .advice")
+  boxes = tab.bounding_boxes(first_screen)
+  for _ in 0..2 {
+    for box in tab.bounding_boxes(css("aside > :not(.this-slab)")) {
+      expect box.y + box.height <= tab.bounding_box("Mirror").y
+    }
+
+    tab.click("Mirror")
+    expect tab.bounding_boxes(first_screen) == boxes and not tab.overflows_horizontally(css("html"))
+  }
+}
+
+test "the last row doesn't widen the panel on a narrow phone, or on one that's on its side" {
+  set_time_limit(120s)
+  (width, height) = each((320, 568), (844, 390))
+  tab = open_on_touch_screen(width, height, "/?slab=mud")
+  without_it = tab.bounding_box(css(".buttons")).width
+  tab.visit("/?slab=mirrored-stroll")
+  expect tab.bounding_box(css(".this-slab")).width == without_it
+  expect tab.bounding_box("Mirror").x + tab.bounding_box("Mirror").width <= F64(width)
+  expect tab.bounding_box("Copy a link to this slab").y <= tab.bounding_box("Mirror").y
 }

@@ -4,7 +4,7 @@ import test_tabs { BrowserTab, css, wait }
 
 import ./gait { Move }
 import ./link
-import ./playing { ask_for, dance, hold_key, moves_of, open_page, tally, twirl }
+import ./playing { ask_for, dance, hold_key, jig, open_page, tally, twirl }
 import ./run { Run }
 import ./venue { Venue }
 
@@ -60,6 +60,16 @@ test "the mud holds just what was danced in it, wherever the dancer has been" {
   }
 
   expect_dance(tab, moves)
+}
+
+test "a dance in the mud outlasts a reload, and Back returns to it from the stone" {
+  tab = open_page("/?slab=mud")
+  dance(tab, jig)
+  tab.reload()
+  expect tab.is_visible("4 steps so far. There's room for 36 more.")
+  tab.click("Turn it to stone")
+  tab.back()
+  expect tab.count(css(".fossil")) == 4
 }
 
 test "a step that's still in the air is kept, whether it was asked for or held" {
@@ -137,13 +147,6 @@ test "in the mud, a held Z takes back one step, and each new press another" {
   expect tab.is_visible("3 steps so far. A dance needs at least 4.")
 }
 
-test "on stone, a held Z goes on stepping back" {
-  tab = open_page()
-  dance(tab, moves_of([(80, 0), (80, 0), (80, 15), (80, 30)]))
-  hold_key(tab, "z", 2)
-  expect tally(tab) == "1 of 8 prints lit, 0 stray steps"
-}
-
 type Press = held_key(Text) | click(Text) | held_enter_on(Text)
 
 test "no one press of a key or a button, however long, takes more than one landed step" {
@@ -173,4 +176,85 @@ test "no one press of a key or a button, however long, takes more than one lande
     tab.visit("/?slab=mud")
     expect tab.count(css(".fossil")) >= 5
   }
+}
+
+test "R and Start over ask before they wipe a dance, and keeping it is the default" {
+  tab = open_page("/?slab=mud")
+  dance(tab, [Move { pace: 60, turn: 0 }; 6])
+  tab.press("r")
+  expect tab.count(css(".fossil")) == 6
+  expect tab.has_text(css("dialog"), "6 steps")
+  tab.press("escape")
+  tab.reload()
+  expect tab.has_text(css("aside"), "6 steps so far")
+
+  tab.press("r")
+  expect tab.is_focused("Keep the dance")
+  tab.press("enter")
+  expect tab.count(css("dialog")) == 0 and tab.has_text(css("aside"), "6 steps so far")
+
+  tab.click("Start over")
+  tab.click("Wipe the mud")
+  tab.reload()
+  expect tab.has_text(css("aside"), "0 steps so far")
+}
+
+type Walker = space_bar | mouse | finger
+
+test "the question counts a step in the air, and nothing that was held walks on or answers it" {
+  tab = open_page("/?slab=mud")
+  walker = each(Walker.all)
+  match walker {
+    :space_bar => tab.key_down("space")
+    :mouse => {
+      tab.point_at(css(".scene"), 100.0, 100.0)
+      tab.pointer_down()
+    }
+    :finger => {
+      tab.click("Step")
+      tab.finger_down(css(".scene"), 100.0, 100.0)
+    }
+  }
+
+  tab.press("r")
+  wait(2s)
+  match walker {
+    :space_bar => {
+      tab.key_repeat("space")
+      tab.key_up("space")
+    }
+    :mouse => tab.pointer_up()
+    :finger => {
+      tab.finger_move(css("dialog"), -100.0, 0.0)
+      tab.finger_up()
+    }
+  }
+
+  wait(2s)
+  expect tab.has_text(css("dialog"), "Your dance of 1 step would")
+  tab.press("escape")
+  wait(2s)
+  expect tab.has_text(css("aside"), "1 step so far")
+
+  // The next step works as usual.
+  if walker == :finger { tab.tap(css(".scene")) } else { tab.press("space") }
+  expect tab.has_text(css("aside"), "2 steps so far")
+}
+
+test "empty mud and stone start over at once, and leaving the question keeps the dance" {
+  tab = open_page()
+  dance(tab, jig[..1])
+  tab.click("Start over")
+  expect tally(tab) == "0 of 8 prints lit, 0 stray steps" and tab.count(css("dialog")) == 0
+  tab.click("Make your own")
+  tab.press("r")
+  expect tab.count(css("dialog")) == 0
+
+  dance(tab, jig)
+  tab.press("r")
+  expect tab.count(css("dialog")) == 1
+  tab.back()
+  expect tab.count(css("dialog")) == 0
+  tab.visit("/?slab=mud")
+  expect tab.count(css(".fossil")) == 4
 }

@@ -65,8 +65,19 @@ pub fn moves_of(pairs: [(Pace, Turn)]) -> List<Move> {
 // The recorded moves of the slab that the page opens with.
 pub const stroll: List<Move> = Exhibit.stroll.slab().moves()
 
+// A lure 175 cm ahead asks for a pace of 80, which is the first step of the first slab.
+pub const bait: Point = Exhibit.stroll.slab().start.place().offset(175.0, 0.0)
+
 // In the mud, this walks into the edge, where its prints pile up.
 pub const straight_on = [Move { pace: 60, turn: 0 }; 40]
+
+// The shortest dance that makes a slab, with paces and turns that are off the notches.
+pub const jig = [
+  Move { pace: 133, turn: 7 },
+  Move { pace: 45, turn: -88 },
+  Move { pace: 90, turn: 61 },
+  Move { pace: 101, turn: 0 },
+]
 
 // Four steps in a small square, which light nothing and end where they began.
 pub const twirl = [Move { pace: 40, turn: 90 }; 4]

@@ -1,16 +1,12 @@
 import random
 import test_tabs { css, wait }
 
-import ./collection { Exhibit }
 import ./geometry { Point, toward }
 import ./playing {
-  click_mouse, move_mouse, open_page, open_straight_slab, readings, tally, transform,
+  bait, click_mouse, move_mouse, open_page, open_straight_slab, readings, tally, transform,
 }
 
 with test_tabs
-
-// A lure 175 cm ahead asks for a pace of 80, which is the first step of the first slab.
-const bait: Point = Exhibit.stroll.slab().start.place().offset(175.0, 0.0)
 
 test "the mouse aims by hovering, and a click takes one step" {
   tab = open_page()
@@ -116,19 +112,6 @@ test "however fingers come and go, only one that has had the slab to itself aims
     expect tab.count(css(".dragonfly")) == Int(should_aim)
     if should_step { tab.press("z") } else { expect (readings(tab) != aimed) == should_aim }
   }
-}
-
-test "on a phone the slab stands on end, fits the screen, and follows a finger" {
-  tab = open_page()
-  tab.resize(390, 800)
-  wait(200ms)
-  expect tab.attribute(css(".scene"), "viewBox") == "0 0 780 1100"
-  box = tab.bounding_box(css(".scene"))
-  expect box.x >= 0.0 and box.x + box.width <= 390.0 and box.y + box.height <= 800.0
-  tab.finger_down(css(".scene"), bait.y, 1100.0 - bait.x)
-  tab.finger_up()
-  wait(1500ms)
-  expect tally(tab) == "1 of 8 prints lit, 0 stray steps"
 }
 
 test "holding the mouse down keeps the animal walking, until it's let go" {

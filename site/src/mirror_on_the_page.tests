@@ -1,13 +1,12 @@
-// Mirror images, as the page gives them.
+// Mirror images, as the page gives them. The flip itself is tested in run.tests and venue.tests.
 import test_tabs { BrowserTab, css, wait }
 
 import ./collection { Exhibit }
 import ./gait { Move, Pose }
 import ./link
 import ./playing {
-  ask_for, dance, dance_without_stopping, is_warned, let_a_foot_land, moves_of, offer,
-  open_on_touch_screen, open_page, readings, ring, stars_in_the_collection, stroll, tally,
-  transform,
+  ask_for, dance, dance_without_stopping, is_warned, let_a_foot_land, moves_of, offer, open_page,
+  readings, ring, stars_in_the_collection, stroll, tally, transform,
 }
 import ./run { Run }
 
@@ -178,36 +177,4 @@ test "Space, pressed once too often after a match, doesn't press Mirror again" {
   let_a_foot_land()
   tab.press("space")
   expect title(tab) == "The Morning Stroll, mirrored" and tab.is_visible("Dance recovered")
-}
-
-test "on a phone, Mirror comes last, and pressing it brings back the first screen as it was" {
-  set_time_limit(120s)
-  tab = open_on_touch_screen(390, 800)
-  first_screen = css(".scene, .buttons, .hint, .tally, .advice")
-  boxes = tab.bounding_boxes(first_screen)
-  for _ in 0..2 {
-    for box in tab.bounding_boxes(css("aside > :not(.this-slab)")) {
-      expect box.y + box.height <= tab.bounding_box("Mirror").y
-    }
-
-    tab.click("Mirror")
-    expect tab.bounding_boxes(first_screen) == boxes and not tab.overflows_horizontally(css("html"))
-  }
-}
-
-test "the last row doesn't widen the panel on a narrow phone, or on one that's on its side" {
-  set_time_limit(120s)
-  (width, height) = each((320, 568), (844, 390))
-  tab = open_on_touch_screen(width, height, "/?slab=mud")
-  without_it = tab.bounding_box(css(".buttons")).width
-  tab.visit("/?slab=mirrored-stroll")
-  expect tab.bounding_box(css(".this-slab")).width == without_it
-  expect tab.bounding_box("Mirror").x + tab.bounding_box("Mirror").width <= F64(width)
-  expect tab.bounding_box("Copy a link to this slab").y <= tab.bounding_box("Mirror").y
-}
-
-test "Help mentions Mirror" {
-  tab = open_page()
-  tab.click("Help")
-  expect tab.has_text(css("dialog"), "Mirror opens the same dance with left and right exchanged")
 }

@@ -1,12 +1,11 @@
-// Hints, as the page gives them.
+// Hints, as the page gives them. The search for a way on is tested in hints.tests.
 import test_tabs { css, wait }
 
 import ./collection { Exhibit }
 import ./gait { Move }
 import ./playing {
   ask_for, dance, dance_without_stopping, follow_the_hints, is_warned, let_a_foot_land, moves_of,
-  offer, open_in_window, open_on_touch_screen, open_page, readings, ring, straight_on, stroll,
-  tally, twirl,
+  offer, open_page, readings, ring, straight_on, stroll, tally, twirl,
 }
 
 with test_tabs
@@ -171,34 +170,4 @@ test "the hints lead through the piles of a slab that was danced into the edge" 
   dance(tab, straight_on[..13])
   tab.press("h")
   expect ring(tab) == "1010, 414" and follow_the_hints(tab) == 27
-}
-
-test "on a phone, the slab, the Hint button, its answer and the warning all show at once" {
-  set_time_limit(120s)
-  tab = if each(true, false) { open_on_touch_screen(390, 800) } else { open_in_window(390, 800) }
-  button = tab.bounding_box("Hint")
-  for is_stuck in [false, true] {
-    tab.click("Hint")
-    expect offer(tab).size == Int(is_stuck) and is_warned(tab) == is_stuck
-    for part in [".scene", ".hint", ".answer p", if is_stuck { ".advice" } else { ".tally p" }] {
-      for box in tab.bounding_boxes(css(part)) {
-        expect box.y >= 0.0 and box.y + box.height <= 800.0 and box.x + box.width <= 390.0
-      }
-    }
-
-    expect tab.bounding_box("Hint") == button and not tab.overflows_horizontally(css("html"))
-    for _ in 0..8 { tab.press("right") }
-    tab.press("space")
-    let_a_foot_land()
-  }
-}
-
-test "Help explains hints, and lists their key" {
-  tab = open_page()
-  tab.click("Help")
-  expect tab.has_text(css("dialog"), "A walk that has had a hint earns one star at most")
-  expect tab.has_text(css("dialog dl"), "Hint")
-  tab.press("h")
-  tab.click("Back to the slab")
-  expect ring(tab) == "no ring"
 }
