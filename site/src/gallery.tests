@@ -54,6 +54,17 @@ test "a slab that's dug up has an address of its own, and can be matched" {
   expect tab.address() != address and not tab.is_visible("Dance recovered")
 }
 
+test "the last exhibit leads on to digging, and only the find has a link to copy" {
+  set_time_limit(120s)
+  tab = open_page("/?slab=tangle")
+  dance(tab, Exhibit.tangle.slab().moves())
+  expect tab.is_visible("Dance recovered") and not tab.is_visible("Next slab")
+  expect not tab.is_visible("Copy a link to this slab")
+  tab.click("Dig up another slab")
+  tab.click("Copy a link to this slab")
+  expect tab.is_visible("Link copied. Whoever opens it gets this slab.")
+}
+
 test "a damaged link says so, and shows the first slab" {
   tab = open_page(each("/?slab=012c01", "/?slab=0000000000e18c788c788c788c78"))
   expect tab.has_text(role(:alert), "That link is damaged") and tab.is_visible("The Morning Stroll")

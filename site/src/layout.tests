@@ -197,3 +197,23 @@ test "the last row doesn't widen the panel on a narrow phone, or on one that's o
   expect tab.bounding_box("Mirror").x + tab.bounding_box("Mirror").width <= F64(width)
   expect tab.bounding_box("Copy a link to this slab").y <= tab.bounding_box("Mirror").y
 }
+
+fn expect_from_the_top(tab: BrowserTab, selectors: [Str]) {
+  tops = selectors.map(selector => tab.bounding_box(css(selector)).y)
+  for i in 1..tops.size { expect tops[i - 1] < tops[i] }
+}
+
+test "on a phone, what's needed while playing comes first, and a warning moves the advice up" {
+  tab = open_on_touch_screen(390, 800)
+  expect_from_the_top(tab, [
+    ".scene", ".buttons", ".hint", ".with-touch", ".tally", ".advice", "hgroup", ".sliders",
+    ".segmented", ".this-slab",
+  ])
+
+  dance(tab, [Move { pace: 20, turn: 120 }])
+  expect is_warned(tab)
+  expect_from_the_top(tab, [
+    ".scene", ".buttons", ".hint", ".advice", ".with-touch", ".tally", "hgroup", ".sliders",
+    ".segmented", ".this-slab",
+  ])
+}

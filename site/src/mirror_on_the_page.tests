@@ -154,6 +154,17 @@ test "the mud has no mirror image, but a slab that's made from it has" {
   expect has_print(tab, "left", 420, 366) and has_print(tab, "right", 579, 572)
 }
 
+test "a damaged link's slab is the Stroll, through the mirror and back" {
+  tab = open_page("/?slab=mirrored-mud")
+  warning = "That link is damaged, so here is the first slab instead."
+  expect tab.is_visible(warning)
+  dance(tab, stroll[..2])
+  tab.click("Mirror")
+  expect tab.address() == "/?slab=mirrored-stroll" and not tab.is_visible(warning)
+  tab.click("Mirror")
+  expect tab.address() == "/?slab=stroll" and tally(tab) == "2 of 8 prints lit, 0 stray steps"
+}
+
 test "however near its last foot is to landing, a mirror image leaves the first slab alone" {
   set_time_limit(120s)
   tab = open_page()

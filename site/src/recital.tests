@@ -1,7 +1,10 @@
 import test_tabs { css, role, wait }
 
 import ./gait { Pace }
-import ./playing { dance, open_page, open_straight_slab, stroll, tally, transform, twirl }
+import ./playing {
+  dance, open_page, open_straight_slab, readings, stars_in_the_collection, stroll, tally, transform,
+  twirl,
+}
 
 with test_tabs
 
@@ -52,6 +55,15 @@ test "the keys don't disturb a performance, which can be watched or tried again"
   tab.click("Try again")
   wait(2s)
   expect tally(tab) == "0 of 8 prints lit, 0 stray steps" and tab.count(css(".dancer")) == 0
+}
+
+test "R ends a performance with no question, and its stars stay" {
+  tab = open_page()
+  dance(tab, stroll)
+  expect tab.is_visible("Dance recovered")
+  tab.press("r")
+  expect tab.count(css("dialog")) == 0 and tally(tab) == "0 of 8 prints lit, 0 stray steps"
+  expect readings(tab) == "60 cm, straight" and stars_in_the_collection(tab)[0] == 2
 }
 
 test "the tail swings to both sides during the performance" {

@@ -238,3 +238,17 @@ test "a mouse is at rest wherever it was left, even on a dialog or just off the 
   move_mouse(tab, spot.x + 6.0, spot.y)
   expect tab.count(css(".dragonfly")) == 1
 }
+
+test "the aim stays when the mouse leaves, and passes to a key, back to the mouse and to R" {
+  tab = open_page()
+  move_mouse(tab, 348.0, 388.0)
+  expect readings(tab) == "63 cm, 3° right" and tab.count(css(".dragonfly")) == 1
+  move_mouse(tab, 10.0, 388.0)
+  expect readings(tab) == "63 cm, 3° right" and tab.count(css(".dragonfly")) == 0
+  tab.press("right")
+  expect readings(tab) == "63 cm, 15° right"
+  move_mouse(tab, 348.0, 388.0)
+  expect readings(tab) == "63 cm, 3° right"
+  tab.press("r")
+  expect readings(tab) == "60 cm, straight" and tab.count(css(".dragonfly")) == 0
+}

@@ -85,6 +85,16 @@ test "with no room to save it, a slab still plays, and no older walk comes back 
   expect tab.is_visible("Dance recovered")
 }
 
+test "just coming back to a walk doesn't save it again, so it needs no room" {
+  tab = open_page()
+  key = key_for(:exhibit(:stroll), Exhibit.stroll.slab())
+  saved = each(`{"moves":[{"pace":80,"turn":0}],"is_hinted":true}`, `[{"pace":80,"turn":0}]`)
+  tab.store(:session, key, saved)
+  tab.set_storage_full(true)
+  for _ in 0..2 { tab.reload() }
+  expect tally(tab) == "1 of 8 prints lit, 0 stray steps" and tab.stored(:session, key) == saved
+}
+
 test "a saved walk that's unreadable, or that matches its slab, gives a fresh slab and no stars" {
   tab = open_page("/?slab=dash")
   dance(tab, twirl[..1])
@@ -242,4 +252,38 @@ test "a page that comes out of the browser's cache finds the walk as it was last
   tab.store(:session, key, json.encode(stroll[..3]), is_heard: false)
   tab.fire_event(css("body"), "pageshow")
   expect tally(tab) == "3 of 8 prints lit, 0 stray steps"
+}
+
+// These two spell out the keys and the text, which can't change without losing people's walks.
+test "an exhibit's walk and its mirror image's are saved under their usual keys" {
+  tab = open_page()
+  dance(tab, stroll[..1])
+  tab.press("h")
+  key = "exhibit-walk/00fb0183015950785078508750965087505a505a5069"
+  expect tab.stored_keys(:session) == [key]
+  expect tab.stored(:session, key) == `{"moves":[{"pace":80,"turn":0}],"is_hinted":true}`
+  tab.click("Mirror")
+  dance(tab, [Move { pace: 80, turn: 0 }])
+  expect tab.stored_keys(:session).sorted()
+    == [key, "mirrored-exhibit-walk/0351018300c3507850785069505a5069509650965087"]
+}
+
+test "a find's walk and its mirror image's come back from their usual keys" {
+  tab = open_page()
+  tab.store(
+    :session,
+    "find-walk/012c019000006478647864786478",
+    `{"moves":[{"pace":100,"turn":0}],"is_hinted":true}`,
+  )
+  tab.store(
+    :session,
+    "mirrored-find-walk/0320019000b46478647864786478",
+    `{"moves":[{"pace":100,"turn":0},{"pace":100,"turn":0}],"is_hinted":false}`,
+  )
+  tab.visit("/?slab=012c019000006478647864786478")
+  expect tally(tab) == "1 of 4 prints lit, 0 stray steps"
+  expect tab.is_visible("This walk has had a hint, so it earns one star at most.")
+  tab.click("Mirror")
+  expect tally(tab) == "2 of 4 prints lit, 0 stray steps"
+  expect tab.is_visible("With a hint, this walk earns one star at most.")
 }
