@@ -81,7 +81,7 @@ view Panel() {
       <Program show={show} award={award} is_hinted={game.rehearsal.is_hinted}/>
       <Onward/>
     } else {
-      if game.venue == :mud {
+      if game.is_in_mud {
         <Studio/>
       } else {
         <Tally/>

@@ -87,14 +87,14 @@ pub fn Attempt.lit_count(self) -> Int {
 // The slab's prints that aren't lit. In the mud, it's all that the walk has made.
 pub fn Attempt.dark_prints(self) -> List<Print> {
   spec fossils = range_list(0, @slab.steps.size)
-  claim if @slab.is_empty() { result == @walk.prints() }
-  claim if not @slab.is_empty() {
+  claim if @slab.is_mud() { result == @walk.prints() }
+  claim if not @slab.is_mud() {
     every print: Print {
       result.count_of(print) == fossils.count(i => not @is_lit(i) and @slab.steps[i].print == print)
     }
   }
 
-  if @slab.is_empty() { return @walk.prints() }
+  if @slab.is_mud() { return @walk.prints() }
   var dark = List<Print>()
   for at, step in @slab.steps {
     invariant every print: Print {
@@ -115,6 +115,7 @@ pub fn Attempt.stray_count(self) -> Int {
   @claimed.count(fossil => fossil is none)
 }
 
+// Whether no print is left to light. That's true of the mud too, but don't tell the mud by it.
 pub fn Attempt.is_matched(self) -> Bool {
   claim result == every fossil in 0..@slab.steps.size { @is_lit(fossil) }
 

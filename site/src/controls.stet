@@ -83,7 +83,7 @@ pub view Controls() {
       <Icon name={icons.rotate_ccw}/>"Start over"
     </button>
   </div>
-  if game.venue != :mud { <Hints/> }
+  if game.rehearsal.offers_hints() { <Hints/> }
   <div class="row">
     <span class="muted">"Beat"</span>
     <div class="segmented end" role="group" aria-label="Beat">

@@ -34,6 +34,8 @@ pub var show: Performance? = none
 pub var tempo = Tempo.steady
 pub var poise = Poise {}
 
+pub live is_in_mud = @rehearsal.landed.slab.is_mud()
+
 // The animal chases the lure while there is one, and otherwise obeys the keys and sliders.
 pub var lure: Point? = none
 var reins = first_move
@@ -90,6 +92,8 @@ pub fn step_back(times: Int = 1) {
 }
 
 pub fn ask_for_hint() {
+  if not @rehearsal.offers_hints() { return }
+
   stop_walking()
   match @rehearsal.hint {
     :unasked => {
@@ -107,7 +111,7 @@ pub action start_over() {
 
   stop_walking()
   steps = @rehearsal.planned.claimed.size
-  if @venue == :mud and steps > 0 {
+  if @is_in_mud and steps > 0 {
     is_agreed = await dialog.confirm(
       "Start over?",
       detail: "Your dance of {steps.with_noun("step", "steps")} would be gone for good.",
@@ -153,17 +157,19 @@ task follow_the_cache {
 // A slab, like the mud, is as it was left.
 fn on_arrival() -> Rehearsal {
   slab = @venue.slab()
-  if @venue == :mud { return Rehearsal.in_mud(slab.start, mud.kept()) }
+  if slab.is_mud() { return Rehearsal.in_mud(slab.start, mud.kept()) }
   saved = walks.kept(@venue)
   Rehearsal.resumed(slab, saved.moves, is_hinted: saved.is_hinted)
 }
 
-fn keep_the_walk() { walks.keep(@venue, @rehearsal) }
+fn keep_the_walk() {
+  if not @is_in_mud { walks.keep(@venue, @rehearsal) }
+}
 
 task keep_the_mud {
   restart on @rehearsal.planned
 
-  if @rehearsal.planned.slab.is_empty() { mud.keep(@rehearsal.planned.walk.moves()) }
+  if @is_in_mud { mud.keep(@rehearsal.planned.walk.moves()) }
 }
 
 // A key that's let go in another window is never reported.

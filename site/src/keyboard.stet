@@ -37,10 +37,10 @@ pub fn press(event: KeyEvent) {
     :start_over => game.start_over()
 
     // A slab can be walked again, but what a held key took out of the mud would be gone for good.
-    :step_back => if game.venue != :mud or not event.repeat { game.step_back() }
+    :step_back => if not (game.is_in_mud and event.repeat) { game.step_back() }
 
     // A key that's held a little too long has still only asked once.
-    :hint => if game.venue != :mud and not event.repeat { game.ask_for_hint() }
+    :hint => if not event.repeat { game.ask_for_hint() }
   }
 }
 

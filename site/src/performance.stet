@@ -25,7 +25,7 @@ pub type Performance {
 
 // It's the dance that made the slab, whatever walk lit the prints, and nobody sees it any sooner.
 pub fn Performance.new(attempt: Attempt) -> Performance {
-  proved require attempt.is_matched() and not attempt.slab.is_empty()
+  proved require attempt.is_matched() and not attempt.slab.is_mud()
   claim result.slab == attempt.slab and result.steps_done() == 0
 
   Performance { slab: attempt.slab }

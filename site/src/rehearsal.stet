@@ -32,16 +32,21 @@ pub type Rehearsal {
   // What lands is what was planned: the same footfalls, which light the same prints.
   claim @landed.leads_to(@planned) and @planned.claimed.size <= @landed.claimed.size + 2
   // Nothing is planned beyond the step that lights the last print, or beyond a link's 40 steps.
-  claim if @planned.slab.is_empty() {
+  claim if @planned.slab.is_mud() {
     @planned.claimed.size <= 40
   } else if @planned.is_matched() {
     @planned.claimed.last() is some(some(_))
   }
   // There's no stop before the first step.
   claim if @has_stopped { not @landed.claimed.is_empty() }
-  // An animal that stands still in the middle of a walk has stopped, however it came to be there.
+  // An animal that stands still in the middle of a walk on stone has stopped, however it came to be
+  // there.
   claim if @landed.claimed.size == @planned.claimed.size {
-    @part_of_step == 0.0 and (@has_stopped or @landed.claimed.is_empty() or @landed.is_matched())
+    @part_of_step == 0.0
+      and (@landed.slab.is_mud()
+        or @has_stopped
+        or @landed.claimed.is_empty()
+        or @landed.is_matched())
   }
   // A hint that shows has been paid for, and is for where the animal now stands on its slab.
   claim if @hint is :shown(hint) {
@@ -60,7 +65,7 @@ pub fn Rehearsal.new(slab: Run) -> Rehearsal {
 
 // Mud that these moves have been danced in, as far as it has room for them.
 pub fn Rehearsal.in_mud(start: Pose, moves: [Move]) -> Rehearsal {
-  claim result.landed.slab.is_empty() and not result.is_moving()
+  claim result.landed.slab.is_mud() and not result.is_moving()
   claim result.landed.walk.start == start and result.landed.claimed.size == min(moves.size, 40)
   claim every i in 0..result.landed.claimed.size { result.landed.walk.steps[i].move == moves[i] }
 
@@ -110,7 +115,7 @@ pub fn Rehearsal.can_go_on(self) -> Bool {
   spec total = @planned.slab.steps.size
   claim result == if total == 0 { @planned.claimed.size < 40 } else { @planned.lit_count() < total }
 
-  if @planned.slab.is_empty() {
+  if @planned.slab.is_mud() {
     @planned.claimed.size < most_steps
   } else {
     not @planned.is_matched()
@@ -169,7 +174,7 @@ pub fn Rehearsal.advance(edit self, beats: F64, onward: Move?) -> Bool {
   @landed.step(@planned.walk.steps[@landed.claimed.size].move)
   proof keeps_to_the_plan(before, @landed, @planned)
   @part_of_step = if is_halting { 0.0 } else { @part_of_step - @part_of_step.floor() }
-  if is_halting and not @landed.is_matched() { @has_stopped = true }
+  if is_halting and not @landed.slab.is_mud() and not @landed.is_matched() { @has_stopped = true }
   true
 }
 
@@ -195,6 +200,9 @@ pub fn Rehearsal.step_back(edit self) {
   @has_stopped = not @landed.claimed.is_empty()
 }
 
+// The mud has no prints for a hint to lead to.
+pub fn Rehearsal.offers_hints(self) -> Bool { not @landed.slab.is_mud() }
+
 pub fn Rehearsal.ask_for_hint(edit self) {
   claim identical(self, Rehearsal { ..old self, hint: @hint, is_hinted: @is_hinted })
   claim (@hint == :awaited) == @is_moving()
@@ -203,8 +211,7 @@ pub fn Rehearsal.ask_for_hint(edit self) {
 
   if @is_moving() {
     @hint = :awaited
-  } else if @landed.is_matched() {
-    // There's nothing left to light. That goes for the mud too.
+  } else if not @offers_hints() or @landed.is_matched() {
     @hint = :unasked
   } else {
     @hint = :shown(hint_for(@landed))
@@ -213,7 +220,7 @@ pub fn Rehearsal.ask_for_hint(edit self) {
 }
 
 pub fn Rehearsal.award(self) -> Award? {
-  claim (result is not none) == (@landed.is_matched() and not @landed.slab.is_empty())
+  claim (result is not none) == (@landed.is_matched() and not @landed.slab.is_mud())
   claim if result is some(award) {
     award.stars
       == if @is_hinted or @landed.walk.steps.size > @landed.slab.steps.size {
@@ -229,7 +236,7 @@ pub fn Rehearsal.award(self) -> Award? {
   claim if result is not none { not @is_moving() }
 
   proof later_steps_stray(@landed, @planned)
-  if @landed.slab.is_empty() or not @landed.is_matched() { return none }
+  if @landed.slab.is_mud() or not @landed.is_matched() { return none }
   if @is_hinted or @landed.stray_count() > 0 { return Award.matched }
   if @has_stopped { Award.sure_footed } else { Award.unbroken }
 }
@@ -255,7 +262,7 @@ pub proof fn recorded_moves_match(rehearsal: Rehearsal) {
 
 // Every slab can be played for three stars, by asking for each move before the last one lands.
 pub fn play_through(slab: Run) -> Rehearsal {
-  require not slab.is_empty()
+  require not slab.is_mud()
   claim result.landed.slab == slab and result.award() == some(Award.unbroken)
 
   var rehearsal = Rehearsal(slab)

@@ -37,6 +37,13 @@ pub fn Run.is_empty(self) -> Bool {
   @steps.is_empty()
 }
 
+// Wet mud is the one slab that has no prints to match. Whatever treats it differently asks this.
+pub fn Run.is_mud(self) -> Bool {
+  claim result == (@steps.size == 0)
+
+  @is_empty()
+}
+
 pub fn Run.end(self) -> Pose {
   claim result == if @steps.size == 0 { @start } else { @steps[@steps.size - 1].to }
 

@@ -20,7 +20,7 @@ var touch = Touch()
 
 pub view Stage() {
   <div class="stage" class.dusk={game.show is not none}>
-    <Stone is_wet={game.venue == :mud}/>
+    <Stone is_wet={game.is_in_mud}/>
     <svg
       class="scene"
       viewBox="0 0 {framing.width} {framing.height}"
@@ -84,16 +84,15 @@ fn abandon(event: PointerEvent) {
 view Walk() {
   live attempt = game.rehearsal.landed
   live planned = game.rehearsal.planned
-  live is_mud = @attempt.slab.is_empty()
 
   // On stone, the flesh stays thin enough to see the prints through.
-  live life = if @is_mud {
+  live life = if game.is_in_mud {
     1.0
   } else {
     0.6 * F64(@attempt.lit_count()) / F64(@attempt.slab.steps.size)
   }
 
-  if @is_mud {
+  if game.is_in_mud {
     for i, print in @attempt.walk.prints() key i { <Fossil print={print} is_lit={false}/> }
   } else {
     <Scuffs attempt={@attempt}/>

@@ -20,9 +20,10 @@ Saved is Json
 fn key_for(venue: Venue, slab: Run) -> Text {
   kind = match venue {
     :exhibit(_) => "exhibit"
-    :find(_) | :mud => "find"
+    :find(_) => "find"
     :mirrored_exhibit(_) => "mirrored-exhibit"
     :mirrored_find(_) => "mirrored-find"
+    :mud => "mud"  // Nothing is saved under this, since mud.stet keeps the mud's dance.
   }
 
   "{kind}-walk/{link.encode(slab)}"
@@ -42,8 +43,7 @@ pub fn kept(venue: Venue) -> Saved {
     else Saved { moves: json.try_decode<List<Move>>(text) else [], is_hinted: false }
 }
 
-// Forgets the walk if it's at its end, or at its start and unhinted. Mud has no prints, so it
-// counts as matched.
+// Forgets the walk if it's at its end, or at its start and unhinted.
 pub fn keep(venue: Venue, rehearsal: Rehearsal) {
   attempt = rehearsal.landed
   key = key_for(venue, attempt.slab)
