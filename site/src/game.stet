@@ -7,15 +7,14 @@ import ./collection { Exhibit }
 import ./gait { Move }
 import ./geometry { Point }
 import ./mouse
-import ./mud
 import ./performance { Performance }
 import ./posture { Poise }
 import ./progress
 import ./rehearsal { Rehearsal }
+import ./saving
 import ./sound
 import ./steering { Nudge, chase, nudged }
 import ./venue { Venue }
-import ./walks
 
 pub table Tempo | label: Str | seconds_a_beat: F64 {
   slow          | "Slow"     | 1.6
@@ -29,7 +28,7 @@ live asked_for = Venue.read(router.query("slab") else Exhibit.stroll.name)
 pub live is_link_damaged = @asked_for is none
 pub live venue = @asked_for else Venue.exhibit(:stroll)
 
-pub var rehearsal = on_arrival()
+pub var rehearsal = saving.as_it_was_left(@venue)
 pub var show: Performance? = none
 pub var tempo = Tempo.steady
 pub var poise = Poise {}
@@ -88,7 +87,6 @@ fn stop_walking() { @holds.clear() }
 pub fn step_back(times: Int = 1) {
   stop_walking()
   for _ in 0..times { @rehearsal.step_back() }
-  keep_the_walk()
 }
 
 pub fn ask_for_hint() {
@@ -96,10 +94,7 @@ pub fn ask_for_hint() {
 
   stop_walking()
   match @rehearsal.hint {
-    :unasked => {
-      @rehearsal.ask_for_hint()
-      keep_the_walk()
-    }
+    :unasked => @rehearsal.ask_for_hint()
     :shown(:onward(lead)) => rein(lead.move)
     :shown(:back(_)) | :awaited => {}
   }
@@ -124,7 +119,6 @@ pub action start_over() {
   }
 
   begin(Rehearsal(@venue.slab()))
-  keep_the_walk()
 }
 
 fn begin(take rehearsal: Rehearsal) {
@@ -142,7 +136,7 @@ pub fn perform() {
 task follow_address {
   restart on @venue
 
-  begin(on_arrival())
+  begin(saving.as_it_was_left(@venue))
 }
 
 // Back can bring the whole page out of the browser's cache, after the tab has walked on in another.
@@ -150,26 +144,8 @@ task follow_the_cache {
   loop {
     await Window.wait_for(["pagehide"])
     await Window.wait_for(["pageshow"])
-    if @show is none { begin(on_arrival()) }
+    if @show is none { begin(saving.as_it_was_left(@venue)) }
   }
-}
-
-// A slab, like the mud, is as it was left.
-fn on_arrival() -> Rehearsal {
-  slab = @venue.slab()
-  if slab.is_mud() { return Rehearsal.in_mud(slab.start, mud.kept()) }
-  saved = walks.kept(@venue)
-  Rehearsal.resumed(slab, saved.moves, is_hinted: saved.is_hinted)
-}
-
-fn keep_the_walk() {
-  if not @is_in_mud { walks.keep(@venue, @rehearsal) }
-}
-
-task keep_the_mud {
-  restart on @rehearsal.planned
-
-  if @is_in_mud { mud.keep(@rehearsal.planned.walk.moves()) }
 }
 
 // A key that's let go in another window is never reported.
@@ -210,7 +186,6 @@ fn rehearse(seconds: F64) {
 
 fn land() {
   if @rehearsal.hint == :awaited { @rehearsal.ask_for_hint() }
-  keep_the_walk()
   last = @rehearsal.landed.claimed.size - 1
   if @rehearsal.landed.claimed[last] is none {
     sound.thud()

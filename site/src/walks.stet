@@ -35,8 +35,10 @@ pub proof fn mirror_has_its_own_key(first: Venue, image: Venue, slab: Run, other
   claim key_for(first, slab) != key_for(image, other)
 }
 
-pub fn kept(venue: Venue) -> Saved {
-  text = Storage.get(:session, key_for(venue, venue.slab())) else "[]"
+pub fn kept(venue: Venue) -> Saved { saved_under(key_for(venue, venue.slab())) }
+
+fn saved_under(key: Str) -> Saved {
+  text = Storage.get(:session, key) else "[]"
 
   // Before there were hints, a walk was saved as just its moves.
   json.try_decode<Saved>(text)
@@ -48,6 +50,10 @@ pub fn keep(venue: Venue, rehearsal: Rehearsal) {
   attempt = rehearsal.landed
   key = key_for(venue, attempt.slab)
   saved = Saved { moves: attempt.walk.moves(), is_hinted: rehearsal.is_hinted }
+
+  // Just coming back to a walk mustn't lose it to a full storage.
+  if saved == saved_under(key) { return }
+
   is_half_done = (not attempt.walk.is_empty() or rehearsal.is_hinted) and not attempt.is_matched()
   if is_half_done and Storage.set(:session, key, json.encode(saved)) { return }
 
