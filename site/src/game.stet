@@ -1,12 +1,11 @@
 // The state of play, and the frame loop that moves it on.
-import math { pi }
 import router
-import widgets/dialog
 
 import ./collection { Exhibit }
 import ./gait { Move }
 import ./geometry { Point }
 import ./mouse
+import ./mud
 import ./performance { Performance }
 import ./posture { Poise }
 import ./progress
@@ -106,18 +105,7 @@ pub action start_over() {
 
   stop_walking()
   steps = @rehearsal.planned.claimed.size
-  if @is_in_mud and steps > 0 {
-    is_agreed = await dialog.confirm(
-      "Start over?",
-      detail: "Your dance of {steps.with_noun("step", "steps")} would be gone for good.",
-      accept: "Wipe the mud",
-      decline: "Keep the dance",
-      is_destructive: true,
-    )
-
-    if not is_agreed { return }
-  }
-
+  if @is_in_mud and steps > 0 and not await mud.ask_to_wipe(steps) { return }
   begin(Rehearsal(@venue.slab()))
 }
 
@@ -173,15 +161,7 @@ fn rehearse(seconds: F64) {
   if @rehearsal.advance(beats, if @holds.is_empty() { none } else { some(@aim) }) { land() }
 
   under_way = @rehearsal.planned.walk.steps.get(@rehearsal.landed.claimed.size)?.move
-  wanted = Poise {
-    curl: F64(under_way?.turn else 0),
-    gaze: F64(@aim.turn) * 0.6,
-    sway: @poise.sway,
-    swing: if under_way is none { 14.0 } else { 30.0 },
-  }
-
-  @poise.ease_toward(wanted, seconds)
-  @poise.sway += if under_way is none { seconds * 1.5 } else { beats * pi }
+  @poise.follow_the_walk(under_way, @aim, seconds, beats)
 }
 
 fn land() {

@@ -1,5 +1,6 @@
-// The dance in the wet mud, which the browser keeps.
+// The dance in the wet mud, which the browser keeps until the dancer agrees to wipe it.
 import storage
+import widgets/dialog
 
 import ./gait { Move }
 
@@ -13,4 +14,15 @@ pub fn kept() -> List<Move> { @own.value else @latest.value }
 pub fn keep(take moves: List<Move>) {
   if moves != kept() { @latest.set(moves) }
   @own.set(moves)
+}
+
+// Returns whether the dancer agrees to lose these steps.
+pub fn ask_to_wipe(steps: Int) -> Bool {
+  await dialog.confirm(
+    "Start over?",
+    detail: "Your dance of {steps.with_noun("step", "steps")} would be gone for good.",
+    accept: "Wipe the mud",
+    decline: "Keep the dance",
+    is_destructive: true,
+  )
 }

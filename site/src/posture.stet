@@ -1,7 +1,7 @@
 // Where each part of the animal is at a moment of its walk.
 import math { pi }
 
-import ./gait { Side }
+import ./gait { Move, Side }
 import ./geometry { Place, Point, toward, turn_between }
 import ./run { Run }
 
@@ -23,6 +23,19 @@ pub Poise is vector
 
 pub fn Poise.ease_toward(edit self, wanted: Poise, seconds: F64) {
   self += (wanted - self) * min(1.0, seconds * 5.0)
+}
+
+// While the player steers, the tail keeps time with any step that's under way, and otherwise idles.
+pub fn Poise.follow_the_walk(edit self, under_way: Move?, next: Move, seconds: F64, beats: F64) {
+  wanted = Poise {
+    curl: F64(under_way?.turn else 0),
+    gaze: F64(next.turn) * 0.6,
+    sway: @sway,
+    swing: if under_way is none { 14.0 } else { 30.0 },
+  }
+
+  @ease_toward(wanted, seconds)
+  @sway += if under_way is none { seconds * 1.5 } else { beats * pi }
 }
 
 // `lift` is 0 on the ground, and 1 at the top of a swing.
