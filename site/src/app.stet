@@ -4,13 +4,13 @@ import widgets/dialog
 import widgets/toasts
 import widgets/tooltips
 
+import ./aim
 import ./controls { Advice, Controls, Tally }
 import ./double_click
 import ./gallery { Gallery, Mirror, Onward }
 import ./game
 import ./help { Help, Instructions }
 import ./keyboard
-import ./mouse
 import ./recital { Program }
 import ./sound
 import ./stage { Stage }
@@ -21,8 +21,8 @@ view Page() {
     class="page dark"
     on.keydown={keyboard.press(event)}
     on.keyup={keyboard.release(event)}
-    on.pointerover={mouse.follow(event)}
-    on.pointermove={mouse.follow(event)}
+    on.pointerover={aim.watch_mouse(event)}
+    on.pointermove={aim.watch_mouse(event)}
   >
     <double_click.Guard>
       <Masthead/>

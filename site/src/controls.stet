@@ -2,6 +2,7 @@
 import browser
 import icons { Icon }
 
+import ./aim
 import ./coach { is_any_in_reach, judge }
 import ./double_click
 import ./gait { Move, fastest, slowest, tightest }
@@ -20,7 +21,7 @@ pub view Tally() {
 
 pub view Advice() {
   live planned = game.rehearsal.planned
-  live foot = @planned.walk.end().footfall(game.aim)
+  live foot = @planned.walk.end().footfall(aim.move)
 
   // This follows `planned` alone, so it's worked out once a step, and not on every frame.
   live is_stuck = not @planned.is_matched() and not is_any_in_reach(@planned)
@@ -31,7 +32,7 @@ pub view Advice() {
     } else {
       <strong>
         "Next is the {@foot.side.name} foot"
-        if game.aim.crosses(@foot.side) { ", crossing over" }
+        if aim.move.crosses(@foot.side) { ", crossing over" }
       </strong>
       if @is_stuck {
         <span>"No print is in reach. Step back, or take a hint."</span>
@@ -57,20 +58,20 @@ pub view Controls() {
       type="range"
       min={slowest}
       max={fastest}
-      value={game.aim.pace}
-      on.input={game.rein(Move { ..game.aim, pace: value })}
+      value={aim.move.pace}
+      on.input={aim.set(Move { ..aim.move, pace: value })}
     />
-    <span class="reading">"{game.aim.pace} cm"</span>
+    <span class="reading">"{aim.move.pace} cm"</span>
     <label for="turn">"Turn"</label>
     <input
       id="turn"
       type="range"
       min={-tightest}
       max={tightest}
-      value={game.aim.turn}
-      on.input={game.rein(Move { ..game.aim, turn: value })}
+      value={aim.move.turn}
+      on.input={aim.set(Move { ..aim.move, turn: value })}
     />
-    <span class="reading">{describe_turn(game.aim.turn)}</span>
+    <span class="reading">{describe_turn(aim.move.turn)}</span>
   </div>
   <div class="buttons">
     <button class="primary" disabled={not game.rehearsal.can_go_on()} on.click={game.step()}>
@@ -106,7 +107,7 @@ view Hints() {
         </p>
         :unasked => <p class="muted">"With a hint, this walk earns one star at most."</p>
         :awaited => <p>"The hint will come once your steps have landed."</p>
-        :shown(:onward(lead)) if game.aim == lead.move => <p>
+        :shown(:onward(lead)) if aim.move == lead.move => <p>
           "The ringed print is next, and you're aimed at it."
         </p>
         :shown(:onward(_)) => <p>"The ringed print is next. Ask again to aim at it."</p>

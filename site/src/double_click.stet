@@ -3,6 +3,8 @@ import browser
 import page
 import router
 
+import ./framing
+
 // In milliseconds, and in pixels of the window.
 const longest_gap = 500.0
 const farthest = 30.0
@@ -45,7 +47,7 @@ fn is_soon_after(first: Click, event: PointerEvent) -> Bool {
 }
 
 fn is_near(first: Click, event: PointerEvent) -> Bool {
-  (event.client_x - first.event.client_x).hypot(event.client_y - first.event.client_y) <= farthest
+  framing.pixels_between(first.event, event) <= farthest
 }
 
 // Closing a dialog can uncover anything. Going to another slab scrolls to the top, which can put

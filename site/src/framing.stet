@@ -52,3 +52,7 @@ pub fn point_under(event: PointerEvent) -> Point {
   seen = Point { x: event.x, y: event.y } * (F64(@width) / event.width)
   if @is_on_end { Point { x: F64(slab_width) - seen.y, y: seen.x } } else { seen }
 }
+
+pub fn pixels_between(a: PointerEvent, b: PointerEvent) -> F64 {
+  (a.client_x - b.client_x).hypot(a.client_y - b.client_y)
+}

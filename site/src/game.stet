@@ -1,10 +1,8 @@
 // The state of play, and the frame loop that moves it on.
 import router
 
+import ./aim
 import ./collection { Exhibit }
-import ./gait { Move }
-import ./geometry { Point }
-import ./mouse
 import ./mud
 import ./performance { Performance }
 import ./posture { Poise }
@@ -12,7 +10,6 @@ import ./progress
 import ./rehearsal { Rehearsal }
 import ./saving
 import ./sound
-import ./steering { Nudge, chase, nudged }
 import ./venue { Venue }
 
 pub table Tempo | label: Str | seconds_a_beat: F64 {
@@ -20,8 +17,6 @@ pub table Tempo | label: Str | seconds_a_beat: F64 {
   steady        | "Steady"   | 0.9
   quick         | "Quick"    | 0.55
 }
-
-const first_move = Move { pace: 60, turn: 0 }
 
 live asked_for = Venue.read(router.query("slab") else Exhibit.stroll.name)
 pub live is_link_damaged = @asked_for is none
@@ -34,15 +29,9 @@ pub var poise = Poise {}
 
 pub live is_in_mud = @rehearsal.landed.slab.is_mud()
 
-// The animal chases the lure while there is one, and otherwise obeys the keys and sliders.
-pub var lure: Point? = none
-var reins = first_move
-
 // The animal keeps walking while any of these is held down.
 pub type Hold = space_bar | mouse_button
 var holds = Set<Hold>()
-
-pub live aim = if @lure is some(lure) { chase(@rehearsal.planned.walk.end(), lure) } else { @reins }
 
 // There's a performance just when the slab has been matched, and it's of that slab.
 tested claim @show?.slab == @rehearsal.award().map(_ => @rehearsal.landed.slab)
@@ -52,27 +41,13 @@ tested claim @rehearsal.landed.slab.start.is_mirrored
   == (@venue is :mirrored_exhibit(_) | :mirrored_find(_))
 
 pub fn set_tempo(chosen: Tempo) { @tempo = chosen }
-pub fn lead_to(point: Point) { @lure = point }
-
-pub fn rein(move: Move) {
-  @reins = move
-  @lure = none
-  mouse.settle()
-}
-
-pub fn drop_lure() {
-  @reins = @aim
-  @lure = none
-}
-
-pub fn nudge(way: Nudge) { rein(nudged(@aim, way)) }
 
 pub fn step() {
   // A finger that was down before the question came up can still be lifted behind it.
   if start_over.running { return }
 
   sound.wake()
-  @rehearsal.ask(@aim)
+  @rehearsal.ask(aim.move)
 }
 
 pub fn hold(what: Hold) {
@@ -94,7 +69,7 @@ pub fn ask_for_hint() {
   stop_walking()
   match @rehearsal.hint {
     :unasked => @rehearsal.ask_for_hint()
-    :shown(:onward(lead)) => rein(lead.move)
+    :shown(:onward(lead)) => aim.set(lead.move)
     :shown(:back(_)) | :awaited => {}
   }
 }
@@ -111,7 +86,7 @@ pub action start_over() {
 
 fn begin(take rehearsal: Rehearsal) {
   stop_walking()
-  rein(first_move)
+  aim.reset()
   @rehearsal = rehearsal
   @show = none
 }
@@ -158,10 +133,10 @@ task animate {
 
 fn rehearse(seconds: F64) {
   beats = seconds / @tempo.seconds_a_beat
-  if @rehearsal.advance(beats, if @holds.is_empty() { none } else { some(@aim) }) { land() }
+  if @rehearsal.advance(beats, if @holds.is_empty() { none } else { some(aim.move) }) { land() }
 
   under_way = @rehearsal.planned.walk.steps.get(@rehearsal.landed.claimed.size)?.move
-  @poise.follow_the_walk(under_way, @aim, seconds, beats)
+  @poise.follow_the_walk(under_way, aim.move, seconds, beats)
 }
 
 fn land() {

@@ -1,6 +1,7 @@
 // The keys that steer.
 import widgets/shortcuts { Command }
 
+import ./aim
 import ./game
 import ./steering { Nudge }
 
@@ -33,7 +34,7 @@ pub fn press(event: KeyEvent) {
   usable = commands.filter(command => game.show is none or command.id == :start_over)
   order = @listener.press(event, usable) else return
   match order {
-    :nudge(way) => game.nudge(way)
+    :nudge(way) => aim.nudge(way)
     :start_over => game.start_over()
 
     // A slab can be walked again, but what a held key took out of the mud would be gone for good.

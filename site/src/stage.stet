@@ -1,22 +1,17 @@
-// The slab with everything on it, and the pointer that leads the animal across it.
-import browser
-
+// The slab, with everything that's drawn on it.
+import ./aim
 import ./coach { judge }
 import ./dinosaur { Dinosaur }
-import ./double_click
 import ./drawing { curve, placed, placed_on }
 import ./framing
 import ./gait { Pose }
 import ./game
 import ./geometry { Place }
-import ./mouse
+import ./pointer
 import ./posture { Posture }
 import ./prints { Fossil, Fossils, Glows, PileNumbers, Ring, Scuffs, foot_shape }
 import ./recital { Dance }
 import ./stone { Stone }
-import ./touch { Touch }
-
-var touch = Touch()
 
 pub view Stage() {
   <div class="stage" class.dusk={game.show is not none}>
@@ -26,11 +21,11 @@ pub view Stage() {
       viewBox="0 0 {framing.width} {framing.height}"
       role="img"
       aria-label="A dinosaur on a slab of footprints"
-      on.pointermove={lead(event)}
-      on.pointerdown={press(event)}
-      on.pointerup={release(event)}
-      on.pointercancel={abandon(event)}
-      on.pointerleave={abandon(event)}
+      on.pointermove={pointer.handle(:moved, event)}
+      on.pointerdown={pointer.handle(:down, event)}
+      on.pointerup={pointer.handle(:up, event)}
+      on.pointercancel={pointer.handle(:gone, event)}
+      on.pointerleave={pointer.handle(:gone, event)}
     >
       <Glows/>
       <g transform={framing.transform}>
@@ -38,47 +33,6 @@ pub view Stage() {
       </g>
     </svg>
   </div>
-}
-
-fn lead(event: PointerEvent) {
-  is_aiming = if event.touch { @touch.is_steered_by(event.id) } else { mouse.stir(event) }
-  if is_aiming { game.lead_to(framing.point_under(event)) }
-}
-
-// A mouse aims by hovering, and pressing it takes the step that's shown, whatever aimed that. A
-// finger can't hover, so it aims while it's down, and steps when it's lifted. Sliding it off the
-// slab first calls the step off, and so does a second finger.
-fn press(event: PointerEvent) {
-  if double_click.is_second(event) { return }
-
-  if event.touch {
-    // A lift that was never reported mustn't call off every touch after it.
-    if is_only_finger(event) { @touch = Touch() }
-    @touch.put_down(event.id)
-    game.drop_lure()
-  }
-
-  // Some pens can't hover either.
-  if event.touch or (event.pen and game.lure is none) { lead(event) }
-  if not event.touch and event.button == 0 { game.hold(:mouse_button) }
-}
-
-// Whether no other finger was anywhere on the screen when this one came down.
-fn is_only_finger(event: PointerEvent) -> Bool {
-  browser.event_of(event.handle)?.as<browser.PointerEvent>()?.is_primary == true
-}
-
-fn release(event: PointerEvent) {
-  if not event.touch { return game.let_go(:mouse_button) }
-
-  is_on_slab = 0.0 <= event.x <= event.width and 0.0 <= event.y <= event.height
-  if @touch.is_steered_by(event.id) and is_on_slab and game.lure is not none { game.step() }
-  abandon(event)
-}
-
-fn abandon(event: PointerEvent) {
-  if event.touch { @touch.lift(event.id) } else { game.let_go(:mouse_button) }
-  game.drop_lure()
 }
 
 view Walk() {
@@ -116,8 +70,8 @@ view Walk() {
 
 // Shows where the next foot would land.
 view Aim(from: Pose) {
-  live foot = from.footfall(game.aim)
-  live course = List.filled_by(7, i => from.during(game.aim, F64(i) / 6.0).point)
+  live foot = from.footfall(aim.move)
+  live course = List.filled_by(7, i => from.during(aim.move, F64(i) / 6.0).point)
 
   <g class="aim {@foot.side.name}" class.fit={judge(game.rehearsal.planned, @foot) == :fit}>
     <path class="course" d={curve(@course + [@foot.place().offset(-22.0, 0.0)])}/>
@@ -127,7 +81,7 @@ view Aim(from: Pose) {
       transform="{placed_on(@foot.side, @foot.place())} scale(1.1)"
     />
   </g>
-  if game.lure is some(point) {
+  if aim.lure is some(point) {
     <Dragonfly place={Place { point, angle: (point - from.place().point).angle() }}/>
   }
 }
