@@ -73,7 +73,7 @@ pub view Controls() {
     />
     <span class="reading">{describe_turn(aim.move.turn)}</span>
   </div>
-  <div class="buttons">
+  <div class="buttons {double_click.guarded}">
     <button class="primary" disabled={not game.rehearsal.can_go_on()} on.click={game.step()}>
       <Icon name={icons.footprints}/>"Step"
     </button>

@@ -14,16 +14,20 @@ data Click { event: PointerEvent, was_in_dialog: Bool, slab: Text? }
 
 var recent = List<Click>()
 
-// This is decided when a press begins, however long it's then held.
-var is_ignoring = false
+// A press is judged once, as it begins, however long it's then held.
+type Verdict = unjudged | first | second
+var latest = Verdict.unjudged
 
-// Keeps such a second press from the controls inside it. One that acts as soon as it's pressed has
-// to ask `is_second` for itself.
+// The class of whatever a second press mustn't work after the first has gone to another slab.
+pub const guarded: Literal = "guarded"
+
+// Keeps such a second press from the controls inside it. One that acts as soon as it's pressed
+// hears of it before the Guard does, so it has to ask `is_second`.
 pub view Guard(children: view()) {
   <div
     style.display="contents"
     on.mount={listen(element)}
-    on.pointerdown={@is_ignoring = is_second(event)}
+    on.pointerdown={_ = is_second(event)}
     on.pointerup={remember(event)}
   >
     children()
@@ -31,13 +35,20 @@ pub view Guard(children: view()) {
 }
 
 pub fn is_second(press: PointerEvent) -> Bool {
-  @recent.any(
+  if @latest == :unjudged { @latest = judge(press) }
+  @latest == :second
+}
+
+fn judge(press: PointerEvent) -> Verdict {
+  follows_another = @recent.any(
     first => is_soon_after(first, press) and has_uncovered(first, press) and is_near(first, press)
   )
+
+  if follows_another { :second } else { :first }
 }
 
 fn remember(event: PointerEvent) {
-  if @is_ignoring { return }
+  if @latest == :second { return }
   @recent.retain(first => is_soon_after(first, event))
   @recent.push(Click { event, was_in_dialog: page.exists("dialog"), slab: router.query("slab") })
 }
@@ -56,13 +67,13 @@ fn has_uncovered(first: Click, press: PointerEvent) -> Bool {
   if first.was_in_dialog and not page.exists("dialog") { return true }
   if first.slab == router.query("slab") { return false }
   target = browser.event_of(press.handle)?.target?.as<browser.Element>()
-  target?.closest(".scene, .buttons") is not none
+  target?.closest(".{guarded}") is not none
 }
 
 // These hear each event before any control does.
 fn listen(element: HTMLElement) {
-  // A press on a dialog's backdrop never gets as far as the Guard's own handler.
-  element.on_pointerdown(_ => @is_ignoring = false, capture: true)
+  // A press on a dialog's backdrop stays unjudged, since it never gets to the Guard's own handler.
+  element.on_pointerdown(_ => @latest = :unjudged, capture: true)
   element.on_mousedown(event => ignore_if_second(event), capture: true)
   element.on_click(event => ignore_if_second(event), capture: true)
 
@@ -72,12 +83,12 @@ fn listen(element: HTMLElement) {
 
 // A slider follows the touch itself. Only they are listened to, since this can delay scrolling.
 pub fn guard_sliders(element: HTMLElement) {
-  element.on_touchstart(event => if @is_ignoring { event.prevent_default() }, passive: false)
+  element.on_touchstart(event => if @latest == :second { event.prevent_default() }, passive: false)
 }
 
 fn ignore_if_second(event: MouseEvent) {
   // The count of clicks is 0 if a key pressed the button.
-  if not @is_ignoring or event.detail == 0 { return }
+  if @latest != :second or event.detail == 0 { return }
   event.prevent_default()
   event.stop_immediate_propagation()
 }

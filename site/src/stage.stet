@@ -2,6 +2,7 @@
 import ./aim
 import ./coach { judge }
 import ./dinosaur { Dinosaur }
+import ./double_click
 import ./drawing { curve, placed, placed_on }
 import ./framing
 import ./gait { Pose }
@@ -17,7 +18,7 @@ pub view Stage() {
   <div class="stage" class.dusk={game.show is not none}>
     <Stone is_wet={game.is_in_mud}/>
     <svg
-      class="scene"
+      class="scene {double_click.guarded}"
       viewBox="0 0 {framing.width} {framing.height}"
       role="img"
       aria-label="A dinosaur on a slab of footprints"
