@@ -7,6 +7,7 @@ import widgets/tooltips
 import ./aim
 import ./controls { Advice, Controls, Tally }
 import ./double_click
+import ./framing
 import ./gallery { Gallery, Mirror, Onward }
 import ./game
 import ./help { Help, Instructions }
@@ -27,7 +28,7 @@ view Page() {
     <double_click.Guard>
       <Masthead/>
       <main>
-        <div class="plinth"><Stage/></div>
+        <div class="plinth" class.on-end={framing.is_on_end}><Stage/></div>
         <Panel/>
       </main>
       <dialog.ConfirmDialog/>

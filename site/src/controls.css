@@ -20,15 +20,9 @@ p { margin: 0 }
 .answer { flex: 1; justify-content: space-between; min-height: 2.75rem; font-size: 0.875rem; line-height: 1.25 }
 .answer button { padding-inline: 0.5rem; font-size: inherit }
 
-/* On a phone, what's needed while playing comes straight after the slab. */
+/* On a phone, the buttons share one row. app.css has the panel's order there. */
 @media (max-width: 50rem) {
-  .tally, .advice { order: -1 }
   .buttons { grid-template-columns: 1fr auto auto }
-  .buttons, .hint { order: -4 }
-  .hint { margin-block: -0.7rem }
-
-  /* The advice is off the screen, so the warning comes up to where it can be seen. */
-  .advice.stuck { order: -3 }
   .buttons .primary { grid-column: auto }
 }
 

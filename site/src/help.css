@@ -7,4 +7,4 @@ strong { color: var(--glow) }
 }
 
 @media not (pointer: coarse) { .with-touch { display: none } }
-@media (max-width: 50rem) { .with-touch { order: -2; margin-bottom: -0.7rem; font-size: 0.875rem; line-height: 1.25 } }
+@media (max-width: 50rem) { .with-touch { font-size: 0.875rem; line-height: 1.25 } }

@@ -3,9 +3,21 @@ import ./gait { Print, slab_height, slab_width }
 
 pub data Spot { x: Int, y: Int }
 
-// How many centimeters a number takes up, along the slab's x and y.
+// How many centimeters a number takes up, along the slab's x and y. With any more, `nearest_free`
+// would have too few spots to be sure of one.
 type Extent = Int where 1 <= it <= 70
 pub data Room { x: Extent, y: Extent }
+
+// The size of a number's font, in centimeters. It's limited so that its room is an Extent.
+pub type FontSize = Int where 1 <= it <= 38
+
+// The room that three figures of that size need.
+pub fn room_for(size: FontSize, is_turned: Bool) -> Room {
+  claim never panics
+
+  (along, across) = (size * 18 / 10, size * 13 / 10)
+  if is_turned { Room { x: across, y: along } } else { Room { x: along, y: across } }
+}
 
 // A spot for the number of each of these prints, which is on the print unless that's taken.
 pub fn spots_for(homes: [Print], room: Room) -> List<Spot> {
