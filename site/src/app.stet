@@ -16,6 +16,7 @@ import ./recital { Program }
 import ./sound
 import ./stage { Stage }
 import ./studio { Share, Studio }
+import ./venue { Venue }
 
 view Page() {
   <div
@@ -44,7 +45,7 @@ view Masthead() {
 
   <header>
     <h1>"Dance " <em>"of the"</em> " Trackway"</h1>
-    <a class="button ghost" href="?slab=mud" aria-label="Make your own">
+    <a class="button ghost" href={Venue.mud.address()} aria-label="Make your own">
       <Icon name={icons.footprints}/><span class="wide-only">"Make your own"</span>
     </a>
     <button class="ghost" aria-label="Slabs" on.click={@is_browsing = true}>

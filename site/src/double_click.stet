@@ -4,6 +4,7 @@ import page
 import router
 
 import ./framing
+import ./venue
 
 // In milliseconds, and in pixels of the window.
 const longest_gap = 500.0
@@ -50,7 +51,11 @@ fn judge(press: PointerEvent) -> Verdict {
 fn remember(event: PointerEvent) {
   if @latest == :second { return }
   @recent.retain(first => is_soon_after(first, event))
-  @recent.push(Click { event, was_in_dialog: page.exists("dialog"), slab: router.query("slab") })
+  @recent.push(Click {
+    event,
+    was_in_dialog: page.exists("dialog"),
+    slab: router.query(venue.parameter),
+  })
 }
 
 fn is_soon_after(first: Click, event: PointerEvent) -> Bool {
@@ -65,7 +70,7 @@ fn is_near(first: Click, event: PointerEvent) -> Bool {
 // the slab or its buttons under the finger.
 fn has_uncovered(first: Click, press: PointerEvent) -> Bool {
   if first.was_in_dialog and not page.exists("dialog") { return true }
-  if first.slab == router.query("slab") { return false }
+  if first.slab == router.query(venue.parameter) { return false }
   target = browser.event_of(press.handle)?.target?.as<browser.Element>()
   target?.closest(".{guarded}") is not none
 }

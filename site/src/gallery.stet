@@ -8,7 +8,6 @@ import ./drawing { curve, placed_on }
 import ./gait { slab_height, slab_width }
 import ./game
 import ./layering { drawing_order }
-import ./link
 import ./prints { foot_shape }
 import ./progress
 import ./quarry
@@ -16,7 +15,7 @@ import ./run { Run }
 import ./venue { Venue }
 
 fn dig() {
-  router.push("?slab={link.encode(quarry.dig(Random.below(1_000_000_000)))}")
+  router.push(Venue.find(quarry.dig(Random.below(1_000_000_000))).address())
 }
 
 pub view Gallery(on.close) {
@@ -26,7 +25,7 @@ pub view Gallery(on.close) {
       for exhibit in Exhibit.all {
         stars = progress.stars(exhibit)
         <a
-          href="?slab={exhibit.name}"
+          href={Venue.exhibit(exhibit).address()}
           class.current={game.venue == :exhibit(exhibit)}
           on.click={on.close()}
         >
@@ -78,7 +77,7 @@ view Thumbnail(slab: Run, is_matched: Bool) {
 
 pub view Onward() {
   if game.venue is :exhibit(exhibit) and exhibit.next() is some(next) {
-    <a class="button primary" href="?slab={next.name}">
+    <a class="button primary" href={Venue.exhibit(next).address()}>
       "Next slab"<Icon name={icons.arrow_right}/>
     </a>
   } else {
@@ -89,7 +88,7 @@ pub view Onward() {
 }
 
 pub view Mirror(image: Venue) {
-  <button on.click={router.push("?slab={image.name()}")}>
+  <button on.click={router.push(image.address())}>
     <Icon name={icons.flip_vertical_2}/>"Mirror"
   </button>
 }

@@ -1,5 +1,6 @@
 import test_tabs { css, role, wait }
 
+import ./link
 import ./playing {
   dance, dance_without_stopping, open_page, stars_in_the_collection, stroll, tally,
 }

@@ -10,7 +10,7 @@ import ./progress
 import ./rehearsal { Rehearsal }
 import ./saving
 import ./sound
-import ./venue { Venue }
+import ./venue { Venue, parameter }
 
 pub table Tempo | label: Str | seconds_a_beat: F64 {
   slow          | "Slow"     | 1.6
@@ -18,7 +18,7 @@ pub table Tempo | label: Str | seconds_a_beat: F64 {
   quick         | "Quick"    | 0.55
 }
 
-live asked_for = Venue.read(router.query("slab") else Exhibit.stroll.name)
+live asked_for = Venue.read(router.query(parameter) else Exhibit.stroll.name)
 pub live is_link_damaged = @asked_for is none
 pub live venue = @asked_for else Venue.exhibit(:stroll)
 

@@ -25,7 +25,8 @@ pub fn dig(seed: Int) -> Run {
   best
 }
 
-// A short phrase that's repeated, and sometimes mirrored, looks like a dance and not a stagger.
+// A short phrase that's repeated, and sometimes turns the other way, looks like a dance and not a
+// stagger.
 fn improvise(edit rng: random.Rng) -> Run {
   var phrase = List<Move>(), bend = rng.below(3)
   for _ in 0..4 + rng.below(3) {
@@ -35,13 +36,13 @@ fn improvise(edit rng: random.Rng) -> Run {
     bend = (bend + rng.below(7) - 2).clamp(-6, 6)
   }
 
-  var moves = List<Move>(), is_mirrored = rng.chance(0.5)
+  var moves = List<Move>(), turns_the_other_way = rng.chance(0.5)
   for _ in 0..4 {
     for move in phrase {
-      moves.push(if is_mirrored { Move { ..move, turn: -move.turn } } else { move })
+      moves.push(if turns_the_other_way { move.mirrored() } else { move })
     }
 
-    if rng.chance(0.4) { is_mirrored = not is_mirrored }
+    if rng.chance(0.4) { turns_the_other_way = not turns_the_other_way }
   }
 
   centered(rng.below(24) * turn_notch, moves)

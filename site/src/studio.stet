@@ -6,6 +6,7 @@ import widgets/toasts
 
 import ./game
 import ./link { fewest_steps, most_steps }
+import ./venue { Venue }
 
 pub view Studio() {
   live walk = game.rehearsal.planned.walk
@@ -22,7 +23,7 @@ pub view Studio() {
   </p>
   <button
     disabled={@walk.steps.size < fewest_steps}
-    on.click={router.push("?slab={link.encode(@walk)}")}
+    on.click={router.push(Venue.find(@walk).address())}
   >
     <Icon name={icons.hourglass}/>"Turn it to stone"
   </button>

@@ -11,7 +11,11 @@ const edge_of_the_mud = Pose { x: 300, y: 390, heading: 0 }
 
 const mirror_prefix = "mirrored-"
 
-// Reads the value of `?slab=`, which is "mud", an exhibit's name or a whole dance. The last two
+// The page's address names its venue by this parameter. An Href has to have that written out.
+pub const parameter = "slab"
+pub fn Venue.address(self) -> Href { "?slab={@name()}" }
+
+// Reads the parameter's value, which is "mud", an exhibit's name or a whole dance. The last two
 // can have the mirror's prefix.
 pub fn Venue.read(name: Str) -> Venue? {
   first = name.strip_prefix(mirror_prefix) else return read_plain(name)
