@@ -152,16 +152,6 @@ pub fn Attempt.step_back(edit self) {
   @walk.step_back()
 }
 
-// Stepping back leaves no trace of the step, whether it lit a print or strayed.
-pub fn stepping_back_undoes_a_step(attempt: Attempt, move: Move) -> Bool {
-  claim result
-
-  var undone = copy attempt
-  undone.step(move)
-  undone.step_back()
-  undone == attempt
-}
-
 pub fn replay(slab: Run, moves: [Move]) -> Attempt {
   claim result.slab == slab and result.claimed.size == moves.size
   claim every i in 0..moves.size { result.walk.steps[i].move == moves[i] }
@@ -192,25 +182,6 @@ proof fn light_the_same(a: Attempt, b: Attempt, count: Int) {
     prove if a.claimed[at] is some(fossil) { not a.claimed[..at].has(some(fossil)) }
     prove if b.claimed[at] is some(fossil) { not b.claimed[..at].has(some(fossil)) }
   }
-}
-
-// Every slab can be matched, without a stray step, by making the moves that it recorded.
-pub fn retrace(slab: Run) -> Attempt {
-  claim identical(result.slab, slab) and result.is_matched()
-  claim result.claimed.size == slab.steps.size
-  claim every i in 0..slab.steps.size { result.claimed[i] == some(i) }
-
-  var attempt = Attempt(slab)
-  for at, step in slab.steps {
-    // Each step so far has claimed its own print, so the walk stands where the dancer stood.
-    invariant every i in 0..at { attempt.claimed[i] == some(i) }
-    invariant if at < slab.steps.size { attempt.walk.end() == slab.steps[at].from }
-
-    proof claims_its_own(slab.prints(), attempt.claimed, at)
-    attempt.step(step.move)
-  }
-
-  attempt
 }
 
 // A foot that lands exactly in the first dark print claims that one.
@@ -302,4 +273,27 @@ proof fn lit_in_order(attempt: Attempt, count: Int) {
       attempt.claimed[chosen] == some(chosen)
     }
   }
+}
+
+// The page never calls the functions below. They play out a rule, so that it can be claimed.
+
+// Stepping back leaves no trace of the step, whether it lit a print or strayed.
+pub fn stepping_back_undoes_a_step(attempt: Attempt, move: Move) -> Bool {
+  claim result
+
+  var undone = copy attempt
+  undone.step(move)
+  undone.step_back()
+  undone == attempt
+}
+
+// Every slab can be matched, without a stray step, by making the moves that it recorded.
+pub fn retrace(slab: Run) -> Attempt {
+  claim identical(result.slab, slab) and result.is_matched()
+  claim result.claimed.size == slab.steps.size
+  claim every i in 0..slab.steps.size { result.claimed[i] == some(i) }
+
+  attempt = replay(slab, slab.moves())
+  proof faithful_steps_light_their_own(attempt)
+  attempt
 }

@@ -54,6 +54,8 @@ pub fn is_any_in_reach(attempt: Attempt) -> Bool {
   false
 }
 
+// The page never calls the function below. It plays out a rule, so that it can be claimed.
+
 // The coach says "That fits" just when the step would light a print.
 pub fn advice_comes_true(attempt: Attempt, move: Move) -> Bool {
   claim result

@@ -107,45 +107,6 @@ fn next_lead(slab: Run, from: Pose, lit: [Int?], toe_weight: F64) -> Lead? {
   none
 }
 
-// From any walk on any slab, a player who does just what the hints say matches it, leaves no new
-// stray, and is sent back once at most, at the beginning. It would give none if sent back again.
-pub fn follow_the_hints(stuck: Attempt) -> Attempt? {
-  require not stuck.is_matched()
-  spec kept = stuck.claimed.size - (if hint_for(stuck) is :back(steps) { steps } else { 0 })
-  claim terminates
-  claim result is some(done)
-    and done.slab == stuck.slab
-    and done.is_matched()
-    and done.claimed.size >= kept
-    and every i in 0..kept { done.walk.steps[i] == stuck.walk.steps[i] }
-    and every i in kept..done.claimed.size { done.claimed[i] is not none }
-
-  var attempt = copy stuck
-  if hint_for(stuck) is :back(steps) {
-    for done in 0..steps {
-      invariant attempt.leads_to(stuck) and attempt.claimed.size == stuck.claimed.size - done
-
-      attempt.step_back()
-    }
-  }
-
-  proof leads_the_same(attempt, stuck)
-  while not attempt.is_matched() {
-    invariant attempt.is_matched() or lead_after(attempt, attempt.claimed.size) is not none
-    invariant attempt.slab == stuck.slab and attempt.claimed.size >= kept
-    invariant every i in 0..kept { attempt.walk.steps[i] == stuck.walk.steps[i] }
-    invariant every i in kept..attempt.claimed.size { attempt.claimed[i] is not none }
-    decreases attempt.slab.steps.size - attempt.lit_count()
-
-    :onward(lead) = hint_for(attempt) else return none
-    spec before = attempt
-    attempt.step(lead.move)
-    proof a_way_goes_on(before, lead, attempt)
-  }
-
-  attempt
-}
-
 // A hinted step lights the print that was ringed, and there's still a way on after it.
 pub proof fn a_way_goes_on(before: Attempt, lead: Lead, after: Attempt) {
   spec at = before.claimed.size
@@ -218,4 +179,45 @@ pub proof fn hints_the_recorded_move(attempt: Attempt) {
   if at > 0 { step_is_settled(attempt.walk, attempt.slab, at - 1) }
   prove lit_by(attempt.claimed[..at]) == attempt.claimed
   the_dance_is_a_way(attempt.slab, attempt.walk.end(), attempt.claimed)
+}
+
+// The page never calls the function below. It plays out a rule, so that it can be claimed.
+
+// From any walk on any slab, a player who does just what the hints say matches it, leaves no new
+// stray, and is sent back once at most, at the beginning. It would give none if sent back again.
+pub fn follow_the_hints(stuck: Attempt) -> Attempt? {
+  require not stuck.is_matched()
+  spec kept = stuck.claimed.size - (if hint_for(stuck) is :back(steps) { steps } else { 0 })
+  claim terminates
+  claim result is some(done)
+    and done.slab == stuck.slab
+    and done.is_matched()
+    and done.claimed.size >= kept
+    and every i in 0..kept { done.walk.steps[i] == stuck.walk.steps[i] }
+    and every i in kept..done.claimed.size { done.claimed[i] is not none }
+
+  var attempt = copy stuck
+  if hint_for(stuck) is :back(steps) {
+    for done in 0..steps {
+      invariant attempt.leads_to(stuck) and attempt.claimed.size == stuck.claimed.size - done
+
+      attempt.step_back()
+    }
+  }
+
+  proof leads_the_same(attempt, stuck)
+  while not attempt.is_matched() {
+    invariant attempt.is_matched() or lead_after(attempt, attempt.claimed.size) is not none
+    invariant attempt.slab == stuck.slab and attempt.claimed.size >= kept
+    invariant every i in 0..kept { attempt.walk.steps[i] == stuck.walk.steps[i] }
+    invariant every i in kept..attempt.claimed.size { attempt.claimed[i] is not none }
+    decreases attempt.slab.steps.size - attempt.lit_count()
+
+    :onward(lead) = hint_for(attempt) else return none
+    spec before = attempt
+    attempt.step(lead.move)
+    proof a_way_goes_on(before, lead, attempt)
+  }
+
+  attempt
 }

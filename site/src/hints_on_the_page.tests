@@ -4,8 +4,8 @@ import test_tabs { css, wait }
 import ./collection { Exhibit }
 import ./gait { Move }
 import ./playing {
-  ask_for, dance, dance_without_stopping, follow_the_hints, is_warned, let_a_foot_land, moves_of,
-  offer, open_page, readings, ring, straight_on, stroll, tally, twirl,
+  ask_for, dance, dance_without_stopping, is_warned, let_a_foot_land, moves_of, offer, open_page,
+  readings, ring, straight_on, stroll, take_the_hinted_steps, tally, twirl,
 }
 
 with test_tabs
@@ -61,7 +61,7 @@ test "a walk that was aimed by hand is led on, though the recorded move would st
   expect tally(tab) == "4 of 30 prints lit, 0 stray steps" and tab.count(css(".aim.fit")) == 0
   tab.press("h")
   expect ring(tab) == "706, 472" and offer(tab) == []
-  expect follow_the_hints(tab) == 26 and tab.texts(css(".earned strong")) == ["Matched"]
+  expect take_the_hinted_steps(tab) == 26 and tab.texts(css(".earned strong")) == ["Matched"]
   expect tab.texts(css(".awards small")) == [
     "Light every print.",
     "Leave no stray step. Missed because you took a hint.",
@@ -74,7 +74,7 @@ test "earlier strays stay, and Try again begins an unhinted walk" {
   dance(tab, twirl)
   tab.press("h")
   expect tally(tab) == "0 of 8 prints lit, 4 stray steps" and ring(tab) == "361, 333"
-  expect follow_the_hints(tab) == 8
+  expect take_the_hinted_steps(tab) == 8
 
   // The performance has no hints.
   tab.press("h")
@@ -169,5 +169,5 @@ test "the hints lead through the piles of a slab that was danced into the edge" 
   tab.click("Turn it to stone")
   dance(tab, straight_on[..13])
   tab.press("h")
-  expect ring(tab) == "1010, 414" and follow_the_hints(tab) == 27
+  expect ring(tab) == "1010, 414" and take_the_hinted_steps(tab) == 27
 }

@@ -164,7 +164,7 @@ pub fn ring(tab: BrowserTab) -> Text {
 pub fn offer(tab: BrowserTab) -> List<Text> { tab.texts(css(".answer button")) }
 
 // Takes the hinted step until the slab is matched, and returns how many steps that was.
-pub fn follow_the_hints(tab: BrowserTab) -> Int {
+pub fn take_the_hinted_steps(tab: BrowserTab) -> Int {
   strays = tab.count(css(".scuff"))
   var steps = 0
   while not tab.is_visible("Dance recovered") {

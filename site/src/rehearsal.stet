@@ -260,6 +260,8 @@ pub proof fn recorded_moves_match(rehearsal: Rehearsal) {
   faithful_steps_light_their_own(rehearsal.landed)
 }
 
+// The page never calls the function below. It plays out a rule, so that it can be claimed.
+
 // Every slab can be played for three stars, by asking for each move before the last one lands.
 pub fn play_through(slab: Run) -> Rehearsal {
   require not slab.is_mud()

@@ -4,8 +4,8 @@ import test_tabs { BrowserTab, css, wait }
 import ./attempt { replay }
 import ./collection { Exhibit }
 import ./playing {
-  ask_for, dance, dance_without_stopping, follow_the_hints, let_a_foot_land, open_page, ring,
-  stars_in_the_collection, stroll, tally, transform, twirl,
+  ask_for, dance, dance_without_stopping, let_a_foot_land, open_page, ring, stars_in_the_collection,
+  stroll, take_the_hinted_steps, tally, transform, twirl,
 }
 
 with test_tabs
@@ -138,7 +138,7 @@ test "a hint outlasts a reload and stepping back, until Try again, and better st
   expect tab.stored_keys(:session).is_empty()
 
   tab.click("Try again")
-  expect follow_the_hints(tab) == 8 and tab.count(css(".earned")) == 1
+  expect take_the_hinted_steps(tab) == 8 and tab.count(css(".earned")) == 1
   expect stars_in_the_collection(tab)[0] == 3
 }
 
