@@ -22,6 +22,29 @@ test "the keys steer a foot into a print, which lights when it lands" {
   expect tab.count(css(".lit.left")) == 1 and tab.is_visible("Next is the right foot")
 }
 
+test "the keys that README.md gives a new player match the first slab, for two stars" {
+  tab = open_page()
+  for i, (arrows, aimed) in [
+    ("up", "80 cm, straight"),
+    ("", "80 cm, straight"),
+    ("right", "80 cm, 15° right"),
+    ("right", "80 cm, 30° right"),
+    ("left", "80 cm, 15° right"),
+    ("left left left", "80 cm, 30° left"),
+    ("", "80 cm, 30° left"),
+    ("right", "80 cm, 15° left"),
+  ] {
+    for arrow in arrows.words() { tab.press(arrow) }
+    expect tally(tab) == "{i} of 8 prints lit, 0 stray steps" and readings(tab) == aimed
+    expect tab.is_visible("That fits. Take the step.")
+    tab.press("space")
+    let_a_foot_land()
+  }
+
+  expect tab.is_visible("Dance recovered") and tab.is_visible("Next slab")
+  expect tab.count(css(".earned")) == 2
+}
+
 test "a tight turn crosses the outer foot over, and it lands where the outline was" {
   tab = open_page()
   for _ in 0..4 { tab.press("right") }
